@@ -1,0 +1,22 @@
+# Notes
+
+## Open questions
+1. **What are the limits?** The spec gives no numbers. A new ledger uses those of the US law for
+   train crews (12 hours a tour, 276 a month, 10 of base rest) unless `init` is given others.
+2. **Is waiting after a tie-up duty or limbo?** The two have to add up to the whole tour, so it must
+   be one of them. Here it's limbo, and is shown apart from riding. Rest is the same either way.
+3. **What if a tour passes both limits?** The rest grows by the larger excess and not by their sum,
+   which would count the same minutes twice.
+4. **What is the monthly excess of a later tour in the same month?** All that the month is over by
+   at that release, even the part that has already lengthened an earlier rest.
+5. **Whose month?** The calendar month in UTC, so that no machine's time zone can change a replay.
+6. **How is a mistake corrected?** The spec has no way, so there's none. An event that looks like a
+   mistake, because it's in the future or starts a tour during required rest, needs `--force`.
+
+## Rules that must always hold
+1. An event that was acknowledged is never lost, whenever the program or the power fails.
+2. A crew member's events are in time order, and nobody is on two tours at once.
+3. Every minute from going on duty to release is counted once, as either duty or limbo.
+4. Nobody's rest is shorter than the base rest, and it grows by exactly the excess over the limit.
+5. Nobody is said to be callable while on a tour, or before every rest that they're owed has ended.
+6. Replaying the journal gives the same totals and the same next-call times.
