@@ -1,7 +1,7 @@
 // A tour of duty, and how its minutes are counted.
 pub module
 
-import ./calendar { Minutes, Time }
+import ./calendar { Minutes, Month, Time }
 
 // What a crew member is doing during a tour. Waiting and riding come after a tie-up, and are limbo.
 pub type Activity = working | waiting | riding
@@ -52,4 +52,40 @@ pub spec fn is_in_order(tours: [Tour]) -> Bool {
   every later in 0..tours.size {
     every earlier in 0..later { tours[earlier].end <= tours[later].start }
   }
+}
+
+pub data Totals { on_duty: Int, limbo: Int }
+
+pub fn Totals.combined(self) -> Int { @on_duty + @limbo }
+
+// Returns how many of the minutes from `start` to `end` fall in the month.
+fn overlap(start: Time, end: Time, month: Month) -> Minutes {
+  max(min(Int(end), month.end) - max(start, month.start), 0)
+}
+
+// The minutes of the month during which the crew member was on one of these tours.
+pub spec fn minutes_in(tours: [Tour], month: Month) -> Int {
+  tours.sum(
+    tour => tour.end.clamp(month.start, month.end) - tour.start.clamp(month.start, month.end)
+  )
+}
+
+// Adds up the month's minutes. A tour that crosses into another month is split at midnight.
+pub fn month_totals(tours: [Tour], month: Month) -> Totals {
+  proved require is_in_order(tours)
+
+  claim result.on_duty + result.limbo == minutes_in(tours, month)
+  claim result.on_duty >= 0 and result.limbo >= 0
+
+  // Skipping the earlier months keeps a long career from taking quadratic time.
+  recent = tours[tours.partition_point(tour => tour.end <= month.start)..]
+  var totals = Totals { on_duty: 0, limbo: 0 }
+  for tour in recent {
+    if tour.start >= month.end { break }
+    tie_up = tour.start + tour.on_duty
+    totals.on_duty += overlap(tour.start, tie_up, month)
+    totals.limbo += overlap(tie_up, tour.end, month)
+  }
+
+  totals
 }

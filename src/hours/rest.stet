@@ -1,0 +1,75 @@
+// The rest that follows a tour, and when a crew member may next be called.
+pub module
+
+import ./calendar { Minutes, months_between }
+import ./timesheets { Timesheet }
+import ./tours { Tour, is_in_order, minutes_in, month_totals }
+
+// `tour` and `month` limit on-duty and limbo time together.
+pub data Limits { tour: Minutes, month: Minutes, base_rest: Minutes }
+
+// Returns the rest that's required after the last of these tours, which are all of one crew
+// member's up to then. If several limits were passed, the largest excess counts.
+pub fn required_rest(limits: Limits, tours: [Tour]) -> Int {
+  require not tours.is_empty()
+  proved require is_in_order(tours)
+
+  spec last = tours[tours.size - 1]
+  spec extra = result - limits.base_rest
+
+  // The rest is never shorter than the base rest.
+  claim extra >= 0
+
+  // It grows by all of the excess over each limit.
+  claim extra >= last.end - last.start - limits.tour
+  claim every month in months_between(last.start, last.end) {
+    extra >= minutes_in(tours, month) - limits.month
+  }
+
+  // It grows by nothing else.
+  claim extra == 0
+    or extra == last.end - last.start - limits.tour
+    or any month in months_between(last.start, last.end) {
+      extra == minutes_in(tours, month) - limits.month
+    }
+
+  tour = tours[tours.size - 1]
+  var excess = max(tour.combined() - limits.tour, 0)
+  for month in months_between(tour.start, tour.end) {
+    excess = max(excess, month_totals(tours, month).combined() - limits.month)
+  }
+
+  limits.base_rest + excess
+}
+
+// Returns when the rest after the tour at this index ends, which may be past the last `Time`.
+pub fn rest_end(limits: Limits, sheet: Timesheet, index: Int) -> Int {
+  require 0 <= index < sheet.finished.size
+
+  sheet.finished[index].end + required_rest(limits, sheet.finished[..=index])
+}
+
+// Returns the first minute at which the crew member may be called, or none until they're released.
+// The last tour doesn't settle it, since someone who was called early is still owed the older rest.
+pub fn next_call(limits: Limits, sheet: Timesheet) -> Int? {
+  claim (result is none) == (sheet.open is not none)
+
+  // No rest is cut short, and nobody is kept waiting once they have all ended.
+  claim if result is some(call) {
+    every index in 0..sheet.finished.size { call >= rest_end(limits, sheet, index) }
+  }
+
+  claim if result is some(call) {
+    call == 0 or any index in 0..sheet.finished.size { call == rest_end(limits, sheet, index) }
+  }
+
+  // Nobody is called within the base rest of any release.
+  claim if result is some(call) {
+    every tour in sheet.finished { call - tour.end >= limits.base_rest }
+  }
+
+  if sheet.open is not none { return none }
+  var call = 0
+  for index in 0..sheet.finished.size { call = max(call, rest_end(limits, sheet, index)) }
+  call
+}
