@@ -100,3 +100,29 @@ pub fn Timesheet.record(edit self, event: Event) fails Refusal {
 
   @latest = event
 }
+
+// Returns the open tour as it stands at `at`, supposing that nothing has changed since its latest
+// event.
+pub fn Timesheet.tour_at(self, at: Time) -> Tour? {
+  require @has_nothing_after(at)
+
+  open = try @open
+  open.so_far.continued(open.activity, at)
+}
+
+// Returns the finished tours, and then the open one as it stands at `at`.
+pub fn Timesheet.tours_until(self, at: Time) -> List<Tour> {
+  require @has_nothing_after(at)
+
+  claim is_in_order(result)
+  claim result == if @tour_at(at) is some(tour) { @finished + [tour] } else { @finished }
+
+  var all = copy @finished
+  if @tour_at(at) is some(tour) { all.push(tour) }
+  all
+}
+
+pub fn Timesheet.has_nothing_after(self, at: Time) -> Bool {
+  latest = @latest else return true
+  latest.at <= at
+}
