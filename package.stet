@@ -3,6 +3,9 @@ stet 55 sha384:26ddffcae810c9e652173bd82c143449b901fbec22662ef3d37be99e9c436ea6b
 // The hours-of-service rules only compute. They have no grants, so they can't reach a file or a clock.
 folder src/hours restricted
 
+// The event store builds on the rules, and can't import the clerks' command.
+folder src/store trusted
+
 // All that this program may access. If its code needs more, stet check says what to add.
 limits src/main.stet
   may read args
