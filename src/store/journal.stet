@@ -1,0 +1,107 @@
+// The ledger's files. The journal is the only thing that's saved, and every run replays it. It's
+// never replaced by a checkpoint, because the events themselves are the railroad's record.
+pub module
+
+import bytes { Bytes }
+import error
+import io
+import hours/rest { Limits }
+import server/wal
+import ./ledgers { Entry, Ledger }
+
+const log_name = "journal"
+
+// The limits are the first record, so that a replay doesn't depend on anything outside the journal.
+type Record = created(Limits) | entry(Entry)
+
+Record is Bytes { is_saved = true }
+
+pub type Problem = no_ledger | other_limits(Limits)
+
+// Returns false if the record can't be read, or isn't one that could have been accepted here.
+fn replay(edit ledger: Ledger?, saved: [u8]) -> Bool {
+  record = bytes.try_decode<Record>(saved) else return false
+  match record {
+    :created(limits) => {
+      if ledger is not none { return false }
+      ledger = Ledger.new(limits)
+    }
+    :entry(entry) => {
+      edit current = ledger else return false
+      current.apply(entry) catch _ { return false }
+    }
+  }
+
+  true
+}
+
+// The log refuses to open while another run has it, so runs wait for their turn at this lock first.
+fn lock(folder: Path, shared: Bool = false) -> io.Lock { io.lock("{folder}/", shared: shared) }
+
+// Opening a log that isn't there would create one, even in a folder that was named by mistake.
+fn check_exists(folder: Path) {
+  if not io.exists("{folder}/{log_name}.0") and not io.exists("{folder}/{log_name}.1") {
+    fail Problem.no_ledger
+  }
+}
+
+// After a crash, the records that were replayed aren't safe until the log has copied them.
+fn open_log(folder: Path, edit ledger: Ledger?) -> wal.BlockingLog {
+  log = wal.open_blocking(folder, log_name, saved => replay(edit ledger, saved))
+  if not log.is_ok() {
+    fail error.other("there's no disk space to recover the journal")
+  }
+
+  log
+}
+
+// Starts a ledger. It's safe to repeat with the same limits.
+pub fn create(folder: Path, limits: Limits) {
+  io.make_folders(folder)
+  _lock = lock(folder)
+  var existing: Ledger? = none
+  var log = open_log(folder, edit existing)
+  match existing {
+    none => log.append(bytes.encode(Record.created(limits)))
+    some(ledger) => if ledger.limits != limits { fail Problem.other_limits(ledger.limits) }
+  }
+}
+
+// Replays the journal without changing it.
+pub fn load(folder: Path) -> Ledger {
+  check_exists(folder)
+  _lock = lock(folder, shared: true)
+  var ledger: Ledger? = none
+  wal.read(folder, log_name, saved => replay(edit ledger, saved))
+  take ledger else fail Problem.no_ledger
+}
+
+// Returns the ledger with the entry in it, once that's safely on disk. `approve` sees the part of
+// the entry that's new, and the ledger before it, and can stop it by failing.
+pub fn record<E>(folder: Path, entry: Entry, approve: fn(Ledger, Entry) fails E) -> Ledger {
+  check_exists(folder)
+  _lock = lock(folder)
+  var replayed: Ledger? = none
+  var log = open_log(folder, edit replayed)
+  var ledger = take replayed else fail Problem.no_ledger
+
+  unrecorded = ledger.unrecorded_part(entry)
+  if not unrecorded.crew.is_empty() {
+    approve(ledger, unrecorded)
+    commit(edit log, edit ledger, unrecorded)
+  }
+
+  ledger
+}
+
+// If this fails, the ledger may be ahead of the log, and has to be dropped.
+fn commit(edit log: wal.BlockingLog, edit ledger: Ledger, entry: Entry) {
+  // Nothing is written that a replay would refuse, and success means that the entry is on disk.
+  claim before wal.BlockingLog.append(_, _) { Ledger.apply(entry: entry) returned _ }
+  claim if succeeds {
+    wal.BlockingLog.append(record: bytes.encode(Record.entry(entry))) returned _
+  }
+
+  ledger.apply(entry)
+  log.append(bytes.encode(Record.entry(entry)))
+}

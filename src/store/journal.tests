@@ -1,0 +1,55 @@
+import system { FakeDisk }
+import ./helpers { entry, limits, member }
+import ./ledgers { Refused }
+
+with Fs, Disk, FileInfo, FileControl = FakeDisk.new()
+
+data Vetoed {}
+
+fn add(new_entry: Entry) -> Ledger {
+  record("data", new_entry, (_, _) => {})
+}
+
+test "a replay gives the ledger that was acknowledged" {
+  create("data", limits)
+  _ = add(entry("ann bob", :on_duty, 100))
+  acknowledged = add(entry("ann", :off_duty, 900))
+  expect load("data") == acknowledged
+  expect acknowledged.sheets.get(member("ann"))?.finished.size == 1
+}
+
+test "an entry that's refused, vetoed or repeated adds nothing" {
+  create("data", limits)
+  before = add(entry("ann", :on_duty, 100))
+  expect add(entry("bob ann", :on_duty, 200)) fails Refused { .. }
+  expect record("data", entry("bob", :on_duty, 200), (_, _) => fail Vetoed {}) fails Vetoed {}
+  expect add(entry("ann", :on_duty, 100)) == before
+  expect load("data") == before
+}
+
+test "a ledger keeps its first limits" {
+  create("data", limits)
+  create("data", limits)
+  expect create("data", Limits { ..limits, tour: 1 }) fails Problem.other_limits(_)
+  expect load("data").limits == limits
+}
+
+test "only create starts a ledger" {
+  expect load("data") fails Problem.no_ledger
+  expect add(entry("ann", :on_duty, 100)) fails Problem.no_ledger
+  expect Fs.files.is_empty()
+}
+
+test "a journal that breaks the rules is reported as damaged" {
+  created = bytes.encode(Record.created(limits))
+  on_duty = bytes.encode(Record.entry(entry("ann", :on_duty, 100)))
+  histories: List<List<List<u8>>> = [
+    [on_duty],
+    [created, created],
+    [created, on_duty, on_duty],
+    [created, copy "nonsense".bytes],
+  ]
+  var log = wal.open_blocking("data", log_name, _ => true)
+  for saved in histories[each(0..4)] { log.append(saved) }
+  expect load("data") fails error.Error { cause: :damaged, .. }
+}
