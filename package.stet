@@ -6,6 +6,10 @@ folder src/hours restricted
 // The event store builds on the rules, and can't import the clerks' command.
 folder src/store trusted
 
+// The clerks' command has the arguments and the wording, and saves only through the store.
+folder src/clerk trusted
+
 // All that this program may access. If its code needs more, stet check says what to add.
 limits src/main.stet
-  may read args
+  may edit $--data, data
+  only src/store/ may use files

@@ -35,6 +35,15 @@ pub fn format_time(at: Time) -> Text {
   "{date_of(at)}T{hour.zero_pad(2)}:{(at % 60).zero_pad(2)}Z"
 }
 
+// Reads a length of time such as 12h or 10h30m.
+pub fn parse_minutes(text: Str) -> Minutes? {
+  (hour_digits, some(rest)) = text.cut('h') else return none
+  minute_digits = if rest.is_empty() { "0" } else { try rest.strip_suffix("m") }
+  hours = try Minutes.of(try hour_digits.parse_digits(10))
+  minutes = try minute_digits.parse_digits(10)
+  if minutes < 60 { Minutes.of(hours * 60 + minutes) } else { none }
+}
+
 // Writes a length of time as hours and minutes, such as 12h05m.
 pub fn format_minutes(minutes: Int) -> Text {
   require minutes >= 0

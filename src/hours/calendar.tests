@@ -31,6 +31,12 @@ test "a time reads back as it was printed" (minute: Time) {
 
 expect format_minutes(0) == "0h00m"
 expect format_minutes(276 * 60 + 5) == "276h05m"
+expect parse_minutes("12h") == 720
+expect parse_minutes(each("", "12", "90s", "1h60m", "1h30", "-1h", "1.5h", "99999999h")) is none
+
+test "a length reads back as it was printed" (minutes: Minutes) {
+  expect parse_minutes(format_minutes(minutes)) == minutes
+}
 
 test "a time is inside its month" (minute: Time) {
   month = month_of(minute)

@@ -1,0 +1,60 @@
+// Carries out a clerk's command, and returns what to print.
+pub module
+
+import error
+import io
+import hours/calendar { Time, time_of }
+import hours/timesheets { Event, Kind }
+import store/journal
+import store/ledgers { Entry, Refused }
+import store/members { Member }
+import ./options { Command, EventOptions }
+import ./wording
+
+pub type Failure =
+  | refused(Text)  // The rules don't allow it, and nothing was changed.
+  | broken(Text)   // The ledger or the clock couldn't be used.
+
+pub fn run(folder: Path, command: Command) -> Text fails Failure {
+  dispatch(folder, command) catch e {
+    fail match e {
+      Refused(refused) => Failure.refused(wording.describe_refusal(refused))
+      journal.Problem(:no_ledger) =>
+        Failure.broken("there's no ledger there: check --data, or start one with init")
+      journal.Problem(:other_limits(limits)) =>
+        Failure.refused("the ledger already exists, with {wording.describe_limits(limits)}")
+      error.Error(reason) => Failure.broken(reason.operator_message())
+      io.Error(reason) => Failure.broken("{reason}")
+    }
+  }
+}
+
+fn dispatch(folder: Path, command: Command) -> Text {
+  match command {
+    :init(given) => {
+      journal.create(folder, given.limits())
+      "The ledger is ready, with {wording.describe_limits(given.limits())}\n"
+    }
+    :on_duty(crew, given) => record(folder, crew, :on_duty, given)
+    :tie_up(crew, given) => record(folder, crew, :tie_up, given)
+    :transport_start(crew, given) => record(folder, crew, :transport_start, given)
+    :transport_end(crew, given) => record(folder, crew, :transport_end, given)
+    :off_duty(crew, given) => record(folder, crew, :off_duty, given)
+  }
+}
+
+fn now() -> Time {
+  time_of(Clock.now()) else fail error.other("this machine's clock is wrong")
+}
+
+fn record(folder: Path, crew: [Member], kind: Kind, given: EventOptions) -> Text {
+  entry = Entry { crew: Set.of(crew), event: Event { kind, at: given.at?.time else now() } }
+  ledger = journal.record(folder, entry, (_, _) => {})
+  var text = ""
+  for member in entry.crew {
+    sheet = ledger.sheets.get(member) else panic("an event was just recorded")
+    text.add(wording.acknowledgment(ledger.limits, member, sheet))
+  }
+
+  text
+}

@@ -1,0 +1,70 @@
+// The command line.
+pub module
+
+import cli
+import hours/calendar { Minutes, Time, format_minutes, format_time, parse_minutes, parse_time }
+import hours/rest { Limits }
+import store/members { Member }
+
+// Records crews' duty and limbo time, and works out their rest.
+pub data Options {
+  data: cli.File?,  // the ledger's folder (default: data)
+  command: Command,
+}
+
+pub type Command =
+  | init(LimitOptions)                         // start a ledger
+  | on_duty(crew: Crew, EventOptions)          // record that a crew went on duty
+  | tie_up(crew: Crew, EventOptions)           // record that they stopped work, which starts limbo
+  | transport_start(crew: Crew, EventOptions)  // record that their ride began
+  | transport_end(crew: Crew, EventOptions)    // record that their ride ended
+  | off_duty(crew: Crew, EventOptions)         // record their final release
+
+pub type Crew = List<Member> where not it.is_empty()
+
+pub data LimitOptions {
+  tour_limit: Length = Length { minutes: 12 * 60 },    // duty and limbo in one tour
+  month_limit: Length = Length { minutes: 276 * 60 },  // duty and limbo in one calendar month
+  base_rest: Length = Length { minutes: 10 * 60 },     // rest after a tour within the limits
+}
+
+pub data EventOptions {
+  at: GivenTime?,  // when it happened, such as 2027-01-07T06:30-06:00 (default: now)
+}
+
+pub data GivenTime { time: Time }
+pub data Length { minutes: Minutes }
+
+pub Options is cli.Cli { data as "--data FOLDER", command as "COMMAND" }
+
+pub LimitOptions is cli.Cli {
+  tour_limit as "--tour-limit LENGTH"
+  month_limit as "--month-limit LENGTH"
+  base_rest as "--base-rest LENGTH"
+}
+
+pub EventOptions is cli.Cli { at as "--at TIME" }
+
+pub GivenTime is Shown {
+  fn text(self) -> Text { format_time(@time) }
+}
+
+pub GivenTime is FromText {
+  misfit = "must be a time with its offset, such as 2027-01-07T12:30Z or 2027-01-07T06:30-06:00"
+
+  fn read(text: Str) -> GivenTime? { GivenTime { time: try parse_time(text) } }
+}
+
+pub Length is Shown {
+  fn text(self) -> Text { format_minutes(@minutes) }
+}
+
+pub Length is FromText {
+  misfit = "must be a length of time in hours and minutes, such as 12h or 10h30m"
+
+  fn read(text: Str) -> Length? { Length { minutes: try parse_minutes(text) } }
+}
+
+pub fn LimitOptions.limits(self) -> Limits {
+  Limits { tour: @tour_limit.minutes, month: @month_limit.minutes, base_rest: @base_rest.minutes }
+}
