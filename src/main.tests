@@ -89,3 +89,61 @@ test "a wrong command line exits with 2" with scenarios {
     }
   })
 }
+
+test "hours and next-call follow a crew member through a tour and its rest" with scenarios {
+  with_ledger(() => {
+    _ = output_of("on-duty ann --at 2020-01-04T06:00Z")
+    _ = output_of("tie-up ann --at 2020-01-04T16:00Z")
+    expect output_of("next-call ann") == "ANN is on a tour, and can't be called\n"
+    expect output_of("hours ann --at 2020-01-04T16:45Z") == """
+      ANN has 1h15m left at 2020-01-04T16:45Z, and is tied up and waiting
+                 on duty  limbo     left
+      this tour   10h00m  0h45m    1h15m
+      2020-01     10h00m  0h45m  265h15m
+
+      """
+
+    _ = output_of("off-duty ann --at 2020-01-04T19:00Z")
+    expect output_of("next-call ann") == "ANN may next be called at 2020-01-05T06:00Z\n"
+    expect output_of("hours ann --at 2020-01-05T05:59Z") == """
+      ANN has 12h00m left at 2020-01-05T05:59Z, and is resting until 2020-01-05T06:00Z
+                 on duty  limbo     left
+      next tour    0h00m  0h00m   12h00m
+      2020-01     10h00m  3h00m  263h00m
+
+      """
+    expect output_of("hours ann --at 2020-01-05T06:00Z").contains("and is rested\n")
+  })
+}
+
+test "history lists the finished tours and the months" with scenarios {
+  with_ledger(() => {
+    _ = output_of("on-duty ann --at 2020-01-31T12:00Z")
+    expect output_of("history ann") == "ANN hasn't finished a tour\n"
+    _ = output_of("tie-up ann --at 2020-01-31T23:00Z")
+    _ = output_of("transport-start ann --at 2020-01-31T23:20Z")
+    _ = output_of("transport-end ann --at 2020-02-01T00:30Z")
+    _ = output_of("off-duty ann --at 2020-02-01T00:30Z")
+    expect output_of("history ann") == """
+      went on duty       released           on duty  waiting  riding    rest
+      2020-01-31T12:00Z  2020-02-01T00:30Z   11h00m    0h20m   1h10m  10h30m
+
+      month    on duty  limbo  combined
+      2020-01   11h00m  1h00m    12h00m
+      2020-02    0h00m  0h30m     0h30m
+
+      """
+  })
+}
+
+test "a question about an unknown member or an earlier time is refused" with scenarios {
+  with_ledger(() => {
+    _ = output_of("on-duty ann --at 2020-01-04T06:00Z")
+    for question in ["hours", "next-call", "history"] {
+      expect run_command("{question} anne") == refusal("ANNE isn't in the ledger")
+    }
+
+    expect run_command("hours ann --at 2020-01-04T05:59Z")
+      == refusal("ANN already has a later event, at 2020-01-04T06:00Z")
+  })
+}

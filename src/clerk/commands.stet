@@ -4,11 +4,13 @@ pub module
 import error
 import io
 import hours/calendar { Time, time_of }
-import hours/timesheets { Event, Kind }
+import hours/rest { Limits }
+import hours/timesheets { Event, Kind, Timesheet }
 import store/journal
 import store/ledgers { Entry, Refused }
 import store/members { Member }
 import ./options { Command, EventOptions }
+import ./reports
 import ./wording
 
 pub type Failure =
@@ -18,6 +20,7 @@ pub type Failure =
 pub fn run(folder: Path, command: Command) -> Text fails Failure {
   dispatch(folder, command) catch e {
     fail match e {
+      Failure(failure) => failure
       Refused(refused) => Failure.refused(wording.describe_refusal(refused))
       journal.Problem(:no_ledger) =>
         Failure.broken("there's no ledger there: check --data, or start one with init")
@@ -40,6 +43,15 @@ fn dispatch(folder: Path, command: Command) -> Text {
     :transport_start(crew, given) => record(folder, crew, :transport_start, given)
     :transport_end(crew, given) => record(folder, crew, :transport_end, given)
     :off_duty(crew, given) => record(folder, crew, :off_duty, given)
+    :hours(member, given) => hours(folder, member, given.at?.time)
+    :next_call(member) => {
+      (limits, sheet) = look_up(folder, member)
+      reports.next_call_report(limits, member, sheet)
+    }
+    :history(member) => {
+      (limits, sheet) = look_up(folder, member)
+      reports.history_report(limits, member, sheet)
+    }
   }
 }
 
@@ -57,4 +69,21 @@ fn record(folder: Path, crew: [Member], kind: Kind, given: EventOptions) -> Text
   }
 
   text
+}
+
+// An unknown ID is refused. It's probably mistyped, and must not pass for someone who is rested.
+fn look_up(folder: Path, member: Member) -> (Limits, Timesheet) {
+  ledger = journal.load(folder)
+  sheet = ledger.sheets.get(member) else fail Failure.refused("{member} isn't in the ledger")
+  (ledger.limits, sheet)
+}
+
+fn hours(folder: Path, member: Member, given: Time?) -> Text {
+  (limits, sheet) = look_up(folder, member)
+  at = given else now()
+  if sheet.latest is some(latest) and at < latest.at {
+    fail Refused { member, reason: :out_of_order(latest.at) }
+  }
+
+  reports.hours_report(limits, member, sheet, at)
 }

@@ -19,6 +19,9 @@ pub type Command =
   | transport_start(crew: Crew, EventOptions)  // record that their ride began
   | transport_end(crew: Crew, EventOptions)    // record that their ride ended
   | off_duty(crew: Crew, EventOptions)         // record their final release
+  | hours(member: Member, HoursOptions)        // show how much time a crew member has left
+  | next_call(member: Member)                  // show when they may next be called
+  | history(member: Member)                    // list their finished tours, and each month's totals
 
 pub type Crew = List<Member> where not it.is_empty()
 
@@ -30,6 +33,10 @@ pub data LimitOptions {
 
 pub data EventOptions {
   at: GivenTime?,  // when it happened, such as 2027-01-07T06:30-06:00 (default: now)
+}
+
+pub data HoursOptions {
+  at: GivenTime?,  // the time to ask about, no earlier than their latest event (default: now)
 }
 
 pub data GivenTime { time: Time }
@@ -44,6 +51,7 @@ pub LimitOptions is cli.Cli {
 }
 
 pub EventOptions is cli.Cli { at as "--at TIME" }
+pub HoursOptions is cli.Cli { at as "--at TIME" }
 
 pub GivenTime is Shown {
   fn text(self) -> Text { format_time(@time) }
