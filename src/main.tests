@@ -147,3 +147,35 @@ test "a question about an unknown member or an earlier time is refused" with sce
       == refusal("ANN already has a later event, at 2020-01-04T06:00Z")
   })
 }
+
+test "a tour that starts during required rest needs --force" with scenarios {
+  with_ledger(() => {
+    _ = output_of("on-duty ann bob --at 2020-01-04T00:00Z")
+    _ = output_of("off-duty ann bob --at 2020-01-04T18:00Z")
+    expect run_command("on-duty cy ann --at 2020-01-05T09:59Z")
+      == refusal("ANN is resting until 2020-01-05T10:00Z (use --force to record it anyway)")
+    _ = output_of("on-duty bob --at 2020-01-05T10:00Z")
+
+    // An overlap can't be forced.
+    for flag in ["", " --force"] {
+      expect run_command("on-duty ann --at 2020-01-04T17:59Z{flag}")
+        == refusal("ANN already has a later event, at 2020-01-04T18:00Z")
+    }
+
+    _ = output_of("on-duty ann --at 2020-01-04T19:00Z --force")
+    _ = output_of("off-duty ann --at 2020-01-04T20:00Z")
+    expect output_of("next-call ann") == "ANN may next be called at 2020-01-05T10:00Z\n"
+  })
+}
+
+test "an event in the future needs --force" with scenarios {
+  with_ledger(() => {
+    _ = output_of("on-duty ann")
+    expect output_of("hours ann").starts_with("ANN has 12h00m left")
+    result = run_command("off-duty ann --at 9999-12-31T23:59Z")
+    expect result.exit_code == 1 and result.stderr.contains("in the future")
+
+    _ = output_of("off-duty ann --at 9999-12-31T23:59Z --force")
+    expect output_of("next-call ann") == "ANN may next be called at a time after the year 9999\n"
+  })
+}

@@ -9,6 +9,7 @@ import hours/timesheets { Event, Kind, Timesheet }
 import store/journal
 import store/ledgers { Entry, Refused }
 import store/members { Member }
+import ./doubts { find_doubt }
 import ./options { Command, EventOptions }
 import ./reports
 import ./wording
@@ -61,7 +62,12 @@ fn now() -> Time {
 
 fn record(folder: Path, crew: [Member], kind: Kind, given: EventOptions) -> Text {
   entry = Entry { crew: Set.of(crew), event: Event { kind, at: given.at?.time else now() } }
-  ledger = journal.record(folder, entry, (_, _) => {})
+  ledger = journal.record(folder, entry, (before, unrecorded) => {
+    if not given.force and find_doubt(before, unrecorded, now()) is some(doubt) {
+      fail Failure.refused(doubt.describe())
+    }
+  })
+
   var text = ""
   for member in entry.crew {
     sheet = ledger.sheets.get(member) else panic("an event was just recorded")

@@ -87,6 +87,7 @@ pub fn record<E>(folder: Path, entry: Entry, approve: fn(Ledger, Entry) fails E)
 
   unrecorded = ledger.unrecorded_part(entry)
   if not unrecorded.crew.is_empty() {
+    ledger.validate(unrecorded)  // Nobody is asked to approve what the rules refuse.
     approve(ledger, unrecorded)
     commit(edit log, edit ledger, unrecorded)
   }

@@ -19,6 +19,12 @@ fn Ledger.refusal(self, member: Member, event: Event) -> Refusal? {
   sheet.refusal(event)
 }
 
+pub fn Ledger.validate(self, entry: Entry) fails Refused {
+  for member in entry.crew {
+    if @refusal(member, entry.event) is some(reason) { fail Refused { member, reason } }
+  }
+}
+
 // New entries and replayed ones both come through here, so they're counted in the same way.
 pub fn Ledger.apply(edit self, entry: Entry) fails Refused {
   claim fails == entry.crew.any(member => (old self).refusal(member, entry.event) is not none)
@@ -33,10 +39,7 @@ pub fn Ledger.apply(edit self, entry: Entry) fails Refused {
     if not entry.crew.has(other) { @sheets.get(other) == (old @sheets).get(other) }
   }
 
-  for member in entry.crew {
-    if @refusal(member, entry.event) is some(reason) { fail Refused { member, reason } }
-  }
-
+  @validate(entry)
   for member in entry.crew {
     edit sheet = @sheets.get_or_insert(member, Timesheet.new())
     sheet.record(entry.event) catch _ { panic("the event was checked for each member") }

@@ -1,0 +1,33 @@
+// Events that the ledger can hold, but that are more likely a slip than the truth. Nothing in the
+// journal can be taken back, so a clerk has to confirm these with --force.
+import hours/calendar { Time, format_time }
+import hours/rest { next_call }
+import store/ledgers { Entry, Ledger }
+import store/members { Member }
+import ./wording { describe_call }
+
+internal type Doubt =
+  | in_future(now: Time)  // A mistyped year would shut out all of the member's later events.
+  | resting(member: Member, until: Int)
+
+internal fn find_doubt(ledger: Ledger, entry: Entry, now: Time) -> Doubt? {
+  if entry.event.at > now { return :in_future(now) }
+  if entry.event.kind is not :on_duty { return none }
+  for member in entry.crew {
+    sheet = ledger.sheets.get(member) else continue
+    if next_call(ledger.limits, sheet) is some(call) and entry.event.at < call {
+      return :resting(member, call)
+    }
+  }
+
+  none
+}
+
+internal fn Doubt.describe(self) -> Text {
+  reason = match self {
+    :in_future(now) => "that time is in the future, since it's now {format_time(now)}"
+    :resting(member, until) => "{member} is resting until {describe_call(until)}"
+  }
+
+  "{reason} (use --force to record it anyway)"
+}
