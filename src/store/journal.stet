@@ -72,7 +72,14 @@ pub fn load(folder: Path) -> Ledger {
   check_exists(folder)
   _lock = lock(folder, shared: true)
   var ledger: Ledger? = none
-  wal.read(folder, log_name, saved => replay(edit ledger, saved))
+  wal.read(
+    folder,
+    log_name,
+    saved => replay(edit ledger, saved),
+  ) catch error.Error { cause: :missing, .. } {
+    fail Problem.no_ledger  // A crash stopped `create` before it had made both files.
+  }
+
   take ledger else fail Problem.no_ledger
 }
 

@@ -1,0 +1,53 @@
+// Kills, power cuts, failing disks and clerks who work at the same time.
+import server/scenarios { check_all_or_nothing, check_concurrent, run_command }
+import ./main
+
+const reads: List<Text> = [
+  "history ann",
+  "hours ann --at 2020-01-09T00:00Z",
+  "hours bob --at 2020-01-09T00:00Z",
+  "hours cy --at 2020-01-09T00:00Z",
+]
+
+// A recovery may copy the journal from one file to the other, so it's compared by what `reads`
+// show.
+const journal_files: List<Text> = ["data/journal.0", "data/journal.1", "data/journal.torn"]
+
+fn with_crew_on_duty(scene: fn()) {
+  scenarios.run(main.main, autostart: false, () => {
+    expect run_command("init").exit_code == 0
+    expect run_command("on-duty ann bob --at 2020-01-04T06:00Z").exit_code == 0
+    scene()
+  })
+}
+
+test "whatever fails, an event is recorded for the whole crew or for nobody" with scenarios {
+  with_crew_on_duty(() => {
+    check_all_or_nothing(
+      "off-duty ann bob --at 2020-01-04T19:00Z",
+      reads: reads,
+      ignored_files: journal_files,
+    )
+  })
+}
+
+test "whatever fails, init can be run again" with scenarios {
+  scenarios.run(main.main, autostart: false, () => {
+    check_all_or_nothing("init", reads: ["next-call ann"], ignored_files: journal_files)
+  })
+}
+
+table Concurrent | arguments: Str {
+  init           | "init"
+  tie_up         | "tie-up ann --at 2020-01-04T17:00Z"
+  release        | "off-duty ann bob --at 2020-01-04T19:00Z"
+  other_crew     | "on-duty cy --at 2020-01-04T08:00Z"
+  question       | "next-call ann"
+}
+
+test "two commands at once act as if one ran after the other" (
+  first: Concurrent,
+  second: Concurrent,
+) with scenarios {
+  with_crew_on_duty(() => check_concurrent(first.arguments, second.arguments, reads: reads))
+}
