@@ -13,3 +13,9 @@ folder src/clerk trusted
 limits src/main.stet
   may edit $--data, data
   only src/store/ may use files
+
+// This script fills a journal itself, and then runs the built program on it.
+limits test/large.stet
+  may edit data
+  may run $PROGRAM *
+  only src/store/, test/large may use files

@@ -9,12 +9,12 @@ import hours/rest { Limits }
 import server/wal
 import ./ledgers { Entry, Ledger }
 
-const log_name = "journal"
+pub const log_name = "journal"
 
 // The limits are the first record, so that a replay doesn't depend on anything outside the journal.
-type Record = created(Limits) | entry(Entry)
+pub type Record = created(Limits) | entry(Entry)
 
-Record is Bytes { is_saved = true }
+pub Record is Bytes { is_saved = true }
 
 pub type Problem = no_ledger | other_limits(Limits)
 

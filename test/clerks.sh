@@ -1,0 +1,35 @@
+#!/bin/sh
+# Several clerks record at once with the built program, and some of their commands are killed.
+set -eu
+
+"$PROGRAM" init
+
+# Every clerk tries to put the same person on duty, each at a different time.
+for minute in 0 1 2 3 4 5 6 7; do
+  "$PROGRAM" on-duty shared --at "2020-01-04T06:0${minute}Z" > "race.$minute" 2> /dev/null &
+done
+wait
+test "$(cat race.* | wc -l)" -eq 1
+
+# Gives the command a few milliseconds, and repeats it if it wasn't acknowledged by then.
+record() {
+  delay=$1
+  shift
+  timeout -s KILL "$delay" "$PROGRAM" "$@" || "$PROGRAM" "$@"
+}
+
+work() {
+  for day in 1 2 3 4 5 6 7 8 9; do
+    record "0.00$day" on-duty "$1" --at "2020-01-0${day}T00:00Z"
+    record "0.00$day" tie-up "$1" --at "2020-01-0${day}T11:00Z"
+    record "0.00$day" off-duty "$1" --at "2020-01-0${day}T12:30Z"
+  done
+}
+
+for member in a b c d; do work "$member" > "log.$member" 2>&1 & done
+wait
+
+for member in a b c d; do
+  "$PROGRAM" history "$member" | grep -F '2020-01   99h00m  13h30m   112h30m'
+  "$PROGRAM" next-call "$member" | grep -F 'may next be called at 2020-01-09T23:00Z'
+done
