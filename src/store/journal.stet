@@ -86,6 +86,12 @@ pub fn load(folder: Path) -> Ledger {
 // Returns the ledger with the entry in it, once that's safely on disk. `approve` sees the part of
 // the entry that's new, and the ledger before it, and can stop it by failing.
 pub fn record<E>(folder: Path, entry: Entry, approve: fn(Ledger, Entry) fails E) -> Ledger {
+  // An entry is acknowledged only if it was committed, or nothing in it was new.
+  claim if succeeds {
+    last Ledger.unrecorded_part(entry: entry) returned part
+      and (part.crew.is_empty() or commit(entry: part) returned _)
+  }
+
   check_exists(folder)
   _lock = lock(folder)
   var replayed: Ledger? = none

@@ -49,6 +49,12 @@ pub fn Ledger.apply(edit self, entry: Entry) fails Refused {
 // Leaves out the members whose latest event is this very one, so that a clerk who isn't sure that a
 // command went through can repeat it.
 pub fn Ledger.unrecorded_part(self, entry: Entry) -> Entry {
+  // Nobody is left out unless the ledger has this event for them.
+  claim result.event == entry.event
+  claim every member in entry.crew {
+    result.crew.has(member) or (@sheets.get(member) is some(sheet) and sheet.latest == entry.event)
+  }
+
   var crew = copy entry.crew
   crew.retain(member => not (@sheets.get(member) is some(sheet) and sheet.latest == entry.event))
   Entry { crew, event: entry.event }
