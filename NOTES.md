@@ -20,3 +20,20 @@
 4. Nobody's rest is shorter than the base rest, and it grows by exactly the excess over the limit.
 5. Nobody is said to be callable while on a tour, or before every rest that they're owed has ended.
 6. Replaying the journal gives the same totals and the same next-call times.
+
+## Other rules
+- A tour goes: on duty, then perhaps a tie-up and any number of rides, then off duty. A ride needs a
+  tie-up before it and has to end before the release. Nobody goes back to work after a tie-up.
+- Events may share a minute. One that's the same as the member's latest is acknowledged again, and
+  isn't recorded twice.
+- A tour is recorded however far it runs past a limit.
+- A tour that crosses into a new month is split at midnight, and an excess in either month counts.
+- A tour that was forced during a rest doesn't cancel it. The next call is when the later rest ends.
+- The time left is the smaller of the tour's and the month's, even if the month is about to end.
+- An ID is ASCII letters, digits, `-`, `_` and `.`, in either case. A first `on-duty` adds the member,
+  and a question about an unknown ID is refused.
+- `hours` can't ask about a time before the member's latest event.
+- Times run from 1970 to 9999.
+- A damaged record stops every command. But a journal that has lost its end, as in a backup that was
+  cut short, looks like an interrupted write, and opens without the missing events.
+- The journal's files belong to the account that ran `init`, and no other can read them.
