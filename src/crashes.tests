@@ -51,3 +51,17 @@ test "two commands at once act as if one ran after the other" (
 ) with scenarios {
   with_crew_on_duty(() => check_concurrent(first.arguments, second.arguments, reads: reads))
 }
+
+test "a damaged record is reported, and never skipped" with scenarios {
+  with_crew_on_duty(() => {
+    var saved = scenarios.read_file_bytes("data/journal.0") else panic("there's no journal")
+    saved[saved.find_bytes("BOB") else panic("BOB wasn't saved")] = 'R'
+    scenarios.write_file("data/journal.0", saved)
+    for command in ["next-call ann", "on-duty cy", "init"] {
+      result = run_command(command)
+      expect result.exit_code == 3 and result.stderr.contains("damaged")
+    }
+
+    expect scenarios.read_file_bytes("data/journal.0") == saved
+  })
+}
