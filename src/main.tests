@@ -136,6 +136,36 @@ test "history lists the finished tours and the months" with scenarios {
   })
 }
 
+test "history shows each rest with the monthly excess that there was at its release"
+    with scenarios {
+  with_machine(() => {
+    expect run_command("init --month-limit 20h").exit_code == 0
+    for (start, end) in [
+      ("01-04T00:00", "01-04T12:00"),
+      ("01-06T00:00", "01-06T09:00"),
+      ("01-08T00:00", "01-08T02:00"),
+      ("03-01T00:00", "03-01T02:00"),
+    ] {
+      _ = output_of("on-duty ann --at 2020-{start}Z")
+      _ = output_of("off-duty ann --at 2020-{end}Z")
+    }
+
+    expect output_of("history ann") == """
+      went on duty       released           on duty  waiting  riding    rest
+      2020-01-04T00:00Z  2020-01-04T12:00Z   12h00m    0h00m   0h00m  10h00m
+      2020-01-06T00:00Z  2020-01-06T09:00Z    9h00m    0h00m   0h00m  11h00m
+      2020-01-08T00:00Z  2020-01-08T02:00Z    2h00m    0h00m   0h00m  13h00m
+      2020-03-01T00:00Z  2020-03-01T02:00Z    2h00m    0h00m   0h00m  10h00m
+
+      month    on duty  limbo  combined
+      2020-01   23h00m  0h00m    23h00m
+      2020-02    0h00m  0h00m     0h00m
+      2020-03    2h00m  0h00m     2h00m
+
+      """
+  })
+}
+
 test "a question about an unknown member or an earlier time is refused" with scenarios {
   with_ledger(() => {
     _ = output_of("on-duty ann --at 2020-01-04T06:00Z")

@@ -10,26 +10,44 @@ const tour_limit = 90
 const month_limit = 150
 const base_rest = 30
 
-table Verb        | word: Str {
-  on_duty         | "on-duty"
-  tie_up          | "tie-up"
-  transport_start | "transport-start"
-  transport_end   | "transport-end"
-  off_duty        | "off-duty"
+// `status` is what `hours` says of someone whose latest event was this one, during a tour.
+table Verb        | word: Str         | done: Str           | status: Str {
+  on_duty         | "on-duty"         | "went on duty"      | "on duty"
+  tie_up          | "tie-up"          | "tied up"           | "tied up and waiting"
+  transport_start | "transport-start" | "started transport" | "in transport"
+  transport_end   | "transport-end"   | "ended transport"   | "tied up and waiting"
+  off_duty        | "off-duty"        | "went off duty"     | ""
 }
 
-// Most steps pick from the verbs that are allowed, so that tours get finished.
-type Choice = allowed(u8) | also_allowed(u8) | any_verb(Verb)
-type Gap = Int where -5 <= it <= 100
-data Step { is_ann: Bool, choice: Choice, gap: Gap, force: Bool }
+// Who a command names, as positions in the list of people.
+type Crew = ann | bob | ann_and_bob | bob_and_ann
 
-data WorkedMinute { at: Int, tour: Int, is_limbo: Bool }
+fn Crew.members(self) -> List<Int> {
+  match self {
+    :ann => [0]
+    :bob => [1]
+    :ann_and_bob => [0, 1]
+    :bob_and_ann => [1, 0]
+  }
+}
+
+// Most steps pick from the verbs that are allowed for the first member, so that tours get finished.
+// `again` repeats that member's latest event, which may be new for the other.
+type Choice = allowed(u8) | also_allowed(u8) | any_verb(Verb) | again
+type Gap = Int where -5 <= it <= 100
+data Step { crew: Crew, choice: Choice, gap: Gap, force: Bool }
+
+// `after` is the latest event before this minute.
+data WorkedMinute { at: Int, tour: Int, after: Verb }
+data Release { start: Int, end: Int, rest: Int }
 
 data Person {
+  id: Text,
   last_verb: Verb = :off_duty,
   last_at: Int? = none,
-  tour: Int = 0,
+  started_at: Int = 0,
   minutes: List<WorkedMinute> = [],
+  releases: List<Release> = [],
   callable_at: Int = 0,
 }
 
@@ -38,7 +56,21 @@ fn stamp(minute: Int) -> Text {
   "{"{moment}".first_bytes(16)}Z"
 }
 
+fn month_name(minute: Int) -> Text {
+  if minute < february { "2020-01" } else { "2020-02" }
+}
+
 fn length(minutes: Int) -> Text { "{minutes / 60}h{(minutes % 60).zero_pad(2)}m" }
+
+fn duty(minutes: [WorkedMinute]) -> Text { length(minutes.count(each => each.after is :on_duty)) }
+
+fn limbo(minutes: [WorkedMinute]) -> Text {
+  length(minutes.count(each => each.after is not :on_duty))
+}
+
+fn in_month_of(minutes: [WorkedMinute], at: Int) -> List<WorkedMinute> {
+  minutes.filter(minute => month_name(minute.at) == month_name(at))
+}
 
 fn Person.allowed(self) -> List<Verb> {
   match @last_verb {
@@ -49,83 +81,196 @@ fn Person.allowed(self) -> List<Verb> {
   }
 }
 
+fn Person.has(self, verb: Verb, at: Int) -> Bool { @last_verb == verb and @last_at == at }
+
+fn Person.accepts(self, verb: Verb, at: Int, force: Bool) -> Bool {
+  latest = @last_at else return verb is :on_duty
+  is_early = verb is :on_duty and at < @callable_at and not force
+  @allowed().has(verb) and at >= latest and not is_early
+}
+
 fn Person.pass_time(edit self, until: Int) {
   if @last_verb is not :off_duty and @last_at is some(since) {
     for at in since..until {
-      @minutes.push(WorkedMinute { at, tour: @tour, is_limbo: @last_verb is not :on_duty })
+      @minutes.push(WorkedMinute { at, tour: @releases.size, after: @last_verb })
     }
   }
 
   @last_at = until
 }
 
-fn Person.this_tour(self) -> List<WorkedMinute> { @minutes.filter(minute => minute.tour == @tour) }
-
-fn Person.in_month_of(self, at: Int) -> Int {
-  @minutes.count(minute => (minute.at < february) == (at < february))
+fn Person.tour(self, index: Int) -> List<WorkedMinute> {
+  @minutes.filter(minute => minute.tour == index)
 }
 
-// Returns the line that sums up the tour.
-fn Person.release(edit self, at: Int) -> Text {
-  tour = @this_tour()
-  var excess = max(max(tour.size - tour_limit, @in_month_of(at) - month_limit), 0)
-  if tour.first() is some(first) { excess = max(excess, @in_month_of(first.at) - month_limit) }
-  @callable_at = max(@callable_at, at + base_rest + excess)
-  @tour += 1
+fn Person.record(edit self, verb: Verb, at: Int) {
+  @pass_time(at)
+  @last_verb = verb
+  if verb is :on_duty { @started_at = at }
+  if verb is not :off_duty { return }
 
-  limbo = tour.count(minute => minute.is_limbo)
-  totals = "on duty {length(tour.size - limbo)}, limbo {length(limbo)}"
-  "  {totals}, rest {length(base_rest + excess)}, next call {stamp(@callable_at)}"
-}
-
-fn take_step(edit person: Person, id: Str, step: Step) {
-  at = (person.last_at else 0) + step.gap
-  allowed = person.allowed()
-  verb = match step.choice {
-    :allowed(index) | :also_allowed(index) => allowed[Int(index) % allowed.size]
-    :any_verb(chosen) => chosen
+  var excess = max(@tour(@releases.size).size - tour_limit, 0)
+  for edge in [@started_at, at] {
+    excess = max(excess, in_month_of(@minutes, edge).size - month_limit)
   }
 
-  flag = if step.force { " --force" } else { "" }
-  result = run_command("{verb.word} {id} --at {stamp(at)}{flag}")
-  is_repeat = verb == person.last_verb and person.last_at == at
-  is_known = person.last_at is not none
-  is_early = is_known and verb is :on_duty and at < person.callable_at and not step.force
-  is_accepted = allowed.has(verb) and (step.gap >= 0 or not is_known) and not is_early
-  expect result.exit_code == if is_accepted or is_repeat { 0 } else { 1 }
-  if not is_accepted { return }
-
-  person.pass_time(at)
-  person.last_verb = verb
-  if verb is :off_duty { expect result.stdout.lines()[1] == person.release(at) }
+  @releases.push(Release { start: @started_at, end: at, rest: base_rest + excess })
+  @callable_at = max(@callable_at, at + base_rest + excess)
 }
 
-fn check_answers(take person: Person, id: Str) {
-  at = (person.last_at else return) + 20
-  person.pass_time(at)
-  left = max(min(tour_limit - person.this_tour().size, month_limit - person.in_month_of(at)), 0)
-  expect run_command("hours {id} --at {stamp(at)}").stdout
-    .starts_with("{id} has {length(left)} left")
-  expect run_command("next-call {id}").stdout
-    == if person.last_verb is :off_duty {
-      "{id} may next be called at {stamp(person.callable_at)}\n"
-    } else {
-      "{id} is on a tour, and can't be called\n"
+fn Person.acknowledgment(self, at: Int) -> Text {
+  event = "{@id} {@last_verb.done} at {stamp(at)}\n"
+  if @last_verb is not :off_duty { return event }
+
+  tour = @tour(@releases.size - 1)
+  totals = "on duty {duty(tour)}, limbo {limbo(tour)}"
+  rest = length(@releases[@releases.size - 1].rest)
+  "{event}  {totals}, rest {rest}, next call {stamp(@callable_at)}\n"
+}
+
+fn Person.next_call(self) -> Text {
+  if @last_verb is :off_duty {
+    "{@id} may next be called at {stamp(@callable_at)}"
+  } else {
+    "{@id} is on a tour, and can't be called"
+  }
+}
+
+fn Person.hours(take self, at: Int) -> List<Text> {
+  @pass_time(at)
+  tour = @tour(@releases.size)
+  month = in_month_of(@minutes, at)
+  tour_left = max(tour_limit - tour.size, 0)
+  month_left = max(month_limit - month.size, 0)
+  (status, label) = if @last_verb is not :off_duty {
+    ("{@last_verb.status}", "this tour")
+  } else if at < @callable_at {
+    ("resting until {stamp(@callable_at)}", "next tour")
+  } else {
+    ("rested", "next tour")
+  }
+
+  [
+    "{@id} has {length(min(tour_left, month_left))} left at {stamp(at)}, and is {status}",
+    "on duty limbo left",
+    "{label} {duty(tour)} {limbo(tour)} {length(tour_left)}",
+    "{month_name(at)} {duty(month)} {limbo(month)} {length(month_left)}",
+  ]
+}
+
+fn Person.history(self) -> List<Text> {
+  first = @releases.first() else return ["{@id} hasn't finished a tour"]
+  var lines: List<Text> = ["went on duty released on duty waiting riding rest"]
+  for index, release in @releases {
+    tour = @tour(index)
+    waiting = tour.count(minute => minute.after is :tie_up | :transport_end)
+    riding = tour.count(minute => minute.after is :transport_start)
+    lengths = "{duty(tour)} {length(waiting)} {length(riding)} {length(release.rest)}"
+    lines.push("{stamp(release.start)} {stamp(release.end)} {lengths}")
+  }
+
+  lines.push("")
+  lines.push("month on duty limbo combined")
+  finished = @minutes.filter(minute => minute.tour < @releases.size)
+  var edges: List<Int> = [first.start, @releases[@releases.size - 1].end]
+  edges.dedup_by(edge => edge < february)
+  for edge in edges {
+    month = in_month_of(finished, edge)
+    lines.push("{month_name(edge)} {duty(month)} {limbo(month)} {length(month.size)}")
+  }
+
+  lines
+}
+
+fn take_step(edit people: [Person], step: Step) {
+  members = step.crew.members()
+  lead = people[members[0]]
+  allowed = lead.allowed()
+  later = (members.filter_map(member => people[member].last_at).max() else 0) + step.gap
+  (verb, at) = match step.choice {
+    :allowed(index) | :also_allowed(index) => (allowed[Int(index) % allowed.size], later)
+    :any_verb(chosen) => (chosen, later)
+    :again => (lead.last_verb, lead.last_at else 0)
+  }
+
+  ids = members.map(member => people[member].id).join(" ")
+  flag = if step.force { " --force" } else { "" }
+  result = run_command("{verb.word} {ids} --at {stamp(at)}{flag}")
+  affected = members.filter(member => not people[member].has(verb, at))
+  if affected.any(member => not people[member].accepts(verb, at, step.force)) {
+    expect (result.exit_code, result.stdout) == (1, "")
+    return
+  }
+
+  for member in affected { people[member].record(verb, at) }
+  expect result.exit_code == 0
+  expect result.stdout == members.map(member => people[member].acknowledgment(at)).join("")
+}
+
+// Returns the lines that a question prints, without the padding between columns.
+fn answer(question: Str) -> List<Text> {
+  result = run_command(question)
+  expect result.exit_code == 0
+  result.stdout.lines().map(line => line.words().list().join(" "))
+}
+
+fn check_answers(person: Person) {
+  latest = person.last_at else {
+    expect run_command("next-call {person.id}").exit_code == 1
+    return
+  }
+
+  // A rest is at least 30 minutes, so the second question may come before or after its end.
+  for at in [latest + 20, latest + 45] {
+    expect answer("hours {person.id} --at {stamp(at)}") == person.hours(at)
+  }
+
+  expect answer("next-call {person.id}") == [person.next_call()]
+  expect answer("history {person.id}") == person.history()
+}
+
+// Runs the steps with a power cut after each, and then asks about both people, named or not.
+fn compare_with_model(steps: [Step]) -> List<Person> {
+  var people: List<Person> = [Person { id: "ANN" }, Person { id: "BOB" }]
+  scenarios.run(main.main, autostart: false, () => {
+    limits = "--tour-limit {length(tour_limit)} --month-limit {length(month_limit)}"
+    expect run_command("init {limits} --base-rest {length(base_rest)}").exit_code == 0
+    for step in steps {
+      take_step(edit people, step)
+      scenarios.power_loss()
+      for person in people { check_answers(person) }
     }
+  })
+
+  people
 }
 
 test "every answer matches the model, though the power fails after each command" (steps: [Step; 24])
     with scenarios {
-  scenarios.run(main.main, autostart: false, () => {
-    limits = "--tour-limit {length(tour_limit)} --month-limit {length(month_limit)}"
-    expect run_command("init {limits} --base-rest {length(base_rest)}").exit_code == 0
-    var ann = Person {}, bob = Person {}
-    for step in steps {
-      id = if step.is_ann { "ANN" } else { "BOB" }
-      edit person = if step.is_ann { ann } else { bob }
-      take_step(edit person, id, step)
-      scenarios.power_loss()
-      check_answers(person, id)
-    }
-  })
+  set_time_limit(120s)
+  _ = compare_with_model(steps)
+}
+
+// Generated steps needn't get this far, so here's a run that's sure to.
+test "the model agrees about a crew that passes each limit, in two months" with scenarios {
+  events: List<(Crew, Verb, Gap)> = [
+    (:ann, :on_duty, 0),
+    (:ann, :off_duty, 100),
+    (:bob_and_ann, :on_duty, 40),
+    (:ann_and_bob, :tie_up, 50),
+    (:ann_and_bob, :transport_start, 10),
+    (:ann_and_bob, :transport_end, 15),
+    (:ann_and_bob, :off_duty, 5),
+    (:ann_and_bob, :on_duty, 10),
+    (:ann_and_bob, :tie_up, 80),
+    (:ann_and_bob, :off_duty, 5),
+    (:bob, :on_duty, 100),
+    (:bob, :off_duty, 85),
+  ]
+  people = compare_with_model(events.map(((crew, verb, gap)) => {
+    Step { crew, choice: :any_verb(verb), gap, force: true }
+  }))
+
+  expect people[0].releases.map(release => release.rest) == [40, 60, 70]
+  expect people[1].releases.map(release => release.rest) == [30, 30, 40]
 }
