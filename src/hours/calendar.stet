@@ -54,6 +54,12 @@ pub fn format_minutes(minutes: Int) -> Text {
 fn date_of(at: Time) -> time.Date { time.Date.from_day_number(at / minutes_per_day) }
 
 pub fn month_of(at: Time) -> Month {
+  // The month has exactly the minutes whose date is in the same year and month as this one's.
+  claim result.name == date_of(at).year_month()
+  claim every other: Time {
+    (result.start <= other < result.end) == (date_of(other).year_month() == result.name)
+  }
+
   name = date_of(at).year_month()
   Month {
     name,
@@ -64,12 +70,35 @@ pub fn month_of(at: Time) -> Month {
 
 // Lists the months from the one that `first` is in to the one that `last` is in.
 pub fn months_between(first: Time, last: Time) -> List<Month> {
+  // No month is left out.
+  claim every at: Time {
+    if first <= at <= last { result.has(month_of(at)) }
+  }
+
+  // There's no other month, and none is listed twice or out of order.
+  claim every month in result {
+    spec at = max(first, month.start)
+    at <= last and month == month_of(at)
+  }
+
+  claim every index in 1..result.size { result[index - 1].end == result[index].start }
+
   var months = List<Month>(), at: Int = first
   while at <= last {
+    invariant if months.last() is some(previous) {
+      previous.end == at and previous == month_of(previous.start)
+    }
+
     month = month_of(at)
+    proof if months.last() is some(previous) { months_adjoin(previous.start) }
     months.push(month)
     at = month.end
   }
 
   months
+}
+
+proof fn months_adjoin(at: Time) {
+  spec end = month_of(at).end
+  claim if end <= last_time { month_of(end).start == end }
 }

@@ -1,7 +1,7 @@
 // The rest that follows a tour, and when a crew member may next be called.
 pub module
 
-import ./calendar { Minutes, months_between }
+import ./calendar { Minutes, Time, month_of, months_between }
 import ./timesheets { Timesheet }
 import ./tours { Tour, is_in_order, minutes_in, month_totals }
 
@@ -24,6 +24,11 @@ pub fn required_rest(limits: Limits, tours: [Tour]) -> Int {
   claim extra >= last.end - last.start - limits.tour
   claim every month in months_between(last.start, last.end) {
     extra >= minutes_in(tours, month) - limits.month
+  }
+
+  // No month in which any minute of the tour fell has its excess overlooked.
+  claim every at: Time {
+    if last.start <= at <= last.end { extra >= minutes_in(tours, month_of(at)) - limits.month }
   }
 
   // It grows by nothing else.
