@@ -53,7 +53,7 @@ internal fn history_report(limits: Limits, member: Member, sheet: Timesheet) -> 
     ["went on duty", "released", "on duty", "waiting", "riding", "rest"],
   ]
   for index, tour in sheet.finished {
-    rest = required_rest(limits, sheet.finished[..=index])
+    rest = required_rest(limits, sheet, index)
     times = [format_time(tour.start), format_time(tour.end)]
     tours.push(row(times, [tour.on_duty, tour.waiting, tour.riding, rest]))
   }

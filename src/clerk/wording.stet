@@ -51,7 +51,7 @@ internal fn acknowledgment(limits: Limits, member: Member, sheet: Timesheet) -> 
   event = sheet.latest else panic("an event was just recorded")
   var text = "{member} {what_happened(event.kind)} at {format_time(event.at)}\n"
   if next_call(limits, sheet) is some(call) and sheet.finished.last() is some(tour) {
-    rest = required_rest(limits, sheet.finished)
+    rest = required_rest(limits, sheet, sheet.finished.size - 1)
     text.add("  on duty {format_minutes(tour.on_duty)}, limbo {format_minutes(tour.limbo())}, ")
     text.add("rest {format_minutes(rest)}, next call {describe_call(call)}\n")
   }

@@ -3,18 +3,18 @@ pub module
 
 import ./calendar { Minutes, Time, month_of, months_between }
 import ./timesheets { Timesheet }
-import ./tours { Tour, is_in_order, minutes_in, month_totals }
+import ./tours { minutes_in, month_totals }
 
 // `tour` and `month` limit on-duty and limbo time together.
 pub data Limits { tour: Minutes, month: Minutes, base_rest: Minutes }
 
-// Returns the rest that's required after the last of these tours, which are all of one crew
-// member's up to then. If several limits were passed, the largest excess counts.
-pub fn required_rest(limits: Limits, tours: [Tour]) -> Int {
-  require not tours.is_empty()
-  proved require is_in_order(tours)
+// Returns the rest that's required after the tour at this index. If several limits were passed, the
+// largest excess counts. It takes the whole timesheet, so that no caller can leave out a tour.
+pub fn required_rest(limits: Limits, sheet: Timesheet, index: Int) -> Int {
+  require 0 <= index < sheet.finished.size
 
-  spec last = tours[tours.size - 1]
+  spec tours = sheet.finished[..=index]
+  spec last = sheet.finished[index]
   spec extra = result - limits.base_rest
 
   // The rest is never shorter than the base rest.
@@ -38,10 +38,11 @@ pub fn required_rest(limits: Limits, tours: [Tour]) -> Int {
       extra == minutes_in(tours, month) - limits.month
     }
 
-  tour = tours[tours.size - 1]
+  tour = sheet.finished[index]
   var excess = max(tour.combined() - limits.tour, 0)
   for month in months_between(tour.start, tour.end) {
-    excess = max(excess, month_totals(tours, month).combined() - limits.month)
+    totals = month_totals(sheet.finished[..=index], month)
+    excess = max(excess, totals.combined() - limits.month)
   }
 
   limits.base_rest + excess
@@ -59,7 +60,10 @@ pub fn rest_end(limits: Limits, sheet: Timesheet, index: Int) -> Int {
     extra >= minutes_in(sheet.finished[..=index], month) - limits.month
   }
 
-  sheet.finished[index].end + required_rest(limits, sheet.finished[..=index])
+  // It's no longer than the required rest.
+  claim result - tour.end == required_rest(limits, sheet, index)
+
+  sheet.finished[index].end + required_rest(limits, sheet, index)
 }
 
 // Returns the first minute at which the crew member may be called, or none until they're released.

@@ -7,7 +7,7 @@ const limits = Limits { tour: 12 * hour, month: 20 * hour, base_rest: 10 * hour 
 // Returns by how much the last rest is lengthened, given each tour's start and release.
 fn extra_rest(periods: [(Str, Str)]) -> Int {
   sheet = sheet_of(periods.flat_map(((start, end)) => [(:on_duty, start), (:off_duty, end)]))
-  required_rest(limits, sheet.finished) - limits.base_rest
+  required_rest(limits, sheet, periods.size - 1) - limits.base_rest
 }
 
 test "a tour that only reaches the limit gets the base rest" {
@@ -49,7 +49,13 @@ test "a tour that crosses into a new month is split between the two" {
   february = month_totals(sheet.finished, month_of(at("02-01T00:00")))
   expect (january.on_duty, january.limbo) == (20 * hour, hour)
   expect (february.on_duty, february.limbo) == (0, 2 * hour)
-  expect required_rest(limits, sheet.finished) == 11 * hour
+  expect required_rest(limits, sheet, 1) == 11 * hour
+}
+
+test "a tour that touches three months gets the excess of the one in the middle" {
+  sheet = sheet_of([(:on_duty, "01-31T23:00"), (:off_duty, "03-01T01:00")])
+  no_tour_limit = Limits { ..limits, tour: last_time }
+  expect required_rest(no_tour_limit, sheet, 0) == (10 + 28 * 24 - 20) * hour
 }
 
 test "a short tour during a long rest doesn't bring the next call forward" {
