@@ -30,6 +30,12 @@ pub type Timesheet {
   claim every tour in @finished { @latest is some(latest) and tour.end <= latest.at }
   claim if @open is some(open) { @latest is some(latest) and open.so_far.end == latest.at }
 
+  // The latest event settles what the crew member is doing.
+  claim @open?.activity == activity_after(@latest?.kind else :off_duty)
+
+  // A tour's duty all comes before its limbo, which is how `month_totals` places it.
+  claim if @open is some(open) and open.activity is :working { open.so_far.limbo() == 0 }
+
 pub fn Timesheet.new() -> Timesheet { Timesheet {} }
 
 // A crew may change vehicles, so waiting and riding can alternate. Nobody goes back to work after a
@@ -49,6 +55,18 @@ pub table activity_after(kind: Kind) -> Activity? {
   :off_duty                 => none
 }
 
+// The order of a tour's events, as NOTES.md gives it. It's written apart from the tables above, so
+// that a slip in them can't change it too.
+spec fn may_come_after(previous: Kind, next: Kind) -> Bool {
+  match next {
+    :on_duty => previous is :off_duty
+    :tie_up => previous is :on_duty
+    :transport_start => previous is :tie_up | :transport_end
+    :transport_end => previous is :transport_start
+    :off_duty => previous is :on_duty | :tie_up | :transport_end
+  }
+}
+
 // Returns why the event can't be recorded, or none if it can. Events may share a minute.
 pub fn Timesheet.refusal(self, event: Event) -> Refusal? {
   if @latest is some(latest) and event.at < latest.at { return :out_of_order(latest.at) }
@@ -63,6 +81,12 @@ pub fn Timesheet.record(edit self, event: Event) fails Refusal {
   // Events are accepted only in time order, and nobody is on two tours at once.
   claim if old @latest is some(latest) and event.at < latest.at { fails }
   claim if old @open is not none and event.kind is :on_duty { fails }
+
+  // Every event that's in time order and in its turn is accepted, and no other.
+  claim succeeds == match old @latest {
+    some(latest) => latest.at <= event.at and may_come_after(latest.kind, event.kind)
+    none => event.kind is :on_duty
+  }
 
   // A tour starts at the on-duty event, and each later event continues it until the release.
   claim if succeeds and event.kind is :on_duty {
@@ -85,6 +109,12 @@ pub fn Timesheet.record(edit self, event: Event) fails Refusal {
     (open.activity is :working) == (event.kind is :on_duty)
   }
 
+  // All the time before a tie-up is duty, and a ride runs from its start until the next event.
+  claim if succeeds and @open is some(open) {
+    (event.kind is not :tie_up or open.so_far.start + open.so_far.on_duty == event.at)
+      and (open.activity is :riding) == (event.kind is :transport_start)
+  }
+
   if @refusal(event) is some(reason) { fail reason }
   tour = match @open {
     some(open) => open.so_far.continued(open.activity, event.at)
@@ -105,6 +135,14 @@ pub fn Timesheet.record(edit self, event: Event) fails Refusal {
 // event.
 pub fn Timesheet.tour_at(self, at: Time) -> Tour? {
   require @has_nothing_after(at)
+
+  claim (result is none) == (@open is none)
+  claim if @open is some(open) and result is some(tour) {
+    tour.start == open.so_far.start
+      and tour.end == at
+      and tour.on_duty
+        == if open.activity is :working { at - tour.start } else { open.so_far.on_duty }
+  }
 
   open = try @open
   open.so_far.continued(open.activity, at)

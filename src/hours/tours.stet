@@ -70,11 +70,20 @@ pub spec fn minutes_in(tours: [Tour], month: Month) -> Int {
   )
 }
 
+// The minutes of the month that fell between going on duty and stopping work.
+spec fn duty_minutes_in(tours: [Tour], month: Month) -> Int {
+  tours.sum(tour => {
+    (tour.start + tour.on_duty).clamp(month.start, month.end)
+      - tour.start.clamp(month.start, month.end)
+  })
+}
+
 // Adds up the month's minutes. A tour that crosses into another month is split at midnight.
 pub fn month_totals(tours: [Tour], month: Month) -> Totals {
   proved require is_in_order(tours)
 
   claim result.on_duty + result.limbo == minutes_in(tours, month)
+  claim result.on_duty == duty_minutes_in(tours, month)
   claim result.on_duty >= 0 and result.limbo >= 0
 
   // Skipping the earlier months keeps a long career from taking quadratic time.
