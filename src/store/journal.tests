@@ -1,6 +1,8 @@
 import system { FakeDisk }
+import hours/timesheets { Timesheet }
 import ./helpers { entry, limits, member }
 import ./ledgers { Refused }
+import ./members { Member }
 
 with Fs, Disk, FileInfo, FileControl = FakeDisk.new()
 
@@ -10,21 +12,24 @@ fn add(new_entry: Entry) -> Ledger {
   record("data", new_entry, (_, _) => {})
 }
 
+// A Ledger has no `==`, since one of its fields is only for proofs.
+fn contents(ledger: Ledger) -> (Limits, Map<Member, Timesheet>) { (ledger.limits, ledger.sheets) }
+
 test "a replay gives the ledger that was acknowledged" {
   create("data", limits)
   _ = add(entry("ann bob", :on_duty, 100))
   acknowledged = add(entry("ann", :off_duty, 900))
-  expect load("data") == acknowledged
+  expect contents(load("data")) == contents(acknowledged)
   expect acknowledged.sheets.get(member("ann"))?.finished.size == 1
 }
 
 test "an entry that's refused, vetoed or repeated adds nothing" {
   create("data", limits)
-  before = add(entry("ann", :on_duty, 100))
+  before = contents(add(entry("ann", :on_duty, 100)))
   expect add(entry("bob ann", :on_duty, 200)) fails Refused { .. }
   expect record("data", entry("bob", :on_duty, 200), (_, _) => fail Vetoed {}) fails Vetoed {}
-  expect add(entry("ann", :on_duty, 100)) == before
-  expect load("data") == before
+  expect contents(add(entry("ann", :on_duty, 100))) == before
+  expect contents(load("data")) == before
 }
 
 test "a ledger keeps its first limits" {

@@ -10,9 +10,32 @@ pub data Entry { crew: Set<Member>, event: Event }
 
 pub data Refused { member: Member, reason: Refusal }
 
-pub type Ledger { pub readonly limits: Limits, pub readonly sheets: Map<Member, Timesheet> = Map() }
+pub type Ledger {
+  pub readonly limits: Limits,
+  pub readonly sheets: Map<Member, Timesheet> = Map(),
+  pub readonly entries: ProofOnly<List<Entry>> = proof_only([]),  // All that were applied, in order
+}
+  // A timesheet has each event that named its member, and depends on nothing else.
+  claim every member: Member { @sheets.get(member) == timesheet_from(@entries, member) }
 
-pub fn Ledger.new(limits: Limits) -> Ledger { Ledger { limits } }
+pub spec fn timesheet_from(entries: [Entry], member: Member) -> Timesheet? {
+  entry = entries.last() else return none
+  before = timesheet_from(entries[..entries.size - 1], member)
+  if entry.crew.has(member) { with_event(before, entry.event) } else { before }
+}
+
+// This lets a claim speak of `Timesheet.record`, which edits its argument.
+fn with_event(before: Timesheet?, event: Event) -> Timesheet? {
+  var sheet = copy before else Timesheet.new()
+  sheet.record(event) catch _ { return none }
+  sheet
+}
+
+pub fn Ledger.new(limits: Limits) -> Ledger {
+  claim result.limits == limits and result.entries.is_empty()
+
+  Ledger { limits }
+}
 
 fn Ledger.refusal(self, member: Member, event: Event) -> Refusal? {
   sheet = @sheets.get(member) else return Timesheet.new().refusal(event)
@@ -30,6 +53,16 @@ pub fn Ledger.apply(edit self, entry: Entry) fails Refused {
   claim fails == entry.crew.any(member => (old self).refusal(member, entry.event) is not none)
   claim if fails { identical(self, old self) }
   claim if succeeds {
+    @limits == old @limits and identical(@entries, old @entries + [entry])
+  }
+
+  claim if succeeds {
+    every member in entry.crew {
+      @sheets.get(member) == with_event((old @sheets).get(member), entry.event)
+    }
+  }
+
+  claim if succeeds {
     every member in entry.crew {
       @sheets.get(member) is some(sheet) and sheet.latest == entry.event
     }
@@ -44,6 +77,8 @@ pub fn Ledger.apply(edit self, entry: Entry) fails Refused {
     edit sheet = @sheets.get_or_insert(member, Timesheet.new())
     sheet.record(entry.event) catch _ { panic("the event was checked for each member") }
   }
+
+  @entries = proof_only(@entries + [entry])
 }
 
 // Leaves out the members whose latest event is this very one, so that a clerk who isn't sure that a
@@ -53,6 +88,11 @@ pub fn Ledger.unrecorded_part(self, entry: Entry) -> Entry {
   claim result.event == entry.event
   claim every member in entry.crew {
     result.crew.has(member) or (@sheets.get(member) is some(sheet) and sheet.latest == entry.event)
+  }
+
+  // Nobody is added, and nobody gets the same event twice running.
+  claim every member in result.crew {
+    entry.crew.has(member) and @sheets.get(member)?.latest != entry.event
   }
 
   var crew = copy entry.crew
