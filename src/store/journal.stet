@@ -2,12 +2,14 @@
 // never replaced by a checkpoint, because the events themselves are the railroad's record.
 pub module
 
+part replay_proof
+
 import bytes { Bytes }
 import error
 import io
 import hours/rest { Limits }
 import server/wal
-import ./ledgers { Entry, Ledger }
+import ./ledgers { Entry, Ledger, is_extended }
 
 pub const log_name = "journal"
 
@@ -20,6 +22,15 @@ pub type Problem = no_ledger | other_limits(Limits)
 
 // Returns false if the record can't be read, or isn't one that could have been accepted here.
 fn replay(edit ledger: Ledger?, saved: [u8]) -> Bool {
+  // No record is skipped: it starts the ledger or adds its entry, or else the replay is refused.
+  claim match (bytes.try_decode<Record>(saved), old ledger) {
+    (some(:created(limits)), none) =>
+      result and ledger is some(after) and after.limits == limits and after.entries.is_empty()
+    (some(:entry(entry)), some(before)) => result == before.accepts(entry)
+      and if result { ledger is some(after) and is_extended(before, entry, after) }
+    else => not result
+  }
+
   record = bytes.try_decode<Record>(saved) else return false
   match record {
     :created(limits) => {
@@ -57,6 +68,9 @@ fn open_log(folder: Path, edit ledger: Ledger?) -> wal.BlockingLog {
 
 // Starts a ledger. It's safe to repeat with the same limits.
 pub fn create(folder: Path, limits: Limits) {
+  // The only record that this writes is the one that a replay takes these limits from.
+  claim before wal.BlockingLog.append(_, saved) { saved == bytes.encode(Record.created(limits)) }
+
   io.make_folders(folder)
   _lock = lock(folder)
   var existing: Ledger? = none
@@ -92,6 +106,17 @@ pub fn record<E>(folder: Path, entry: Entry, approve: fn(Ledger, Entry) fails E)
       and (part.crew.is_empty() or commit(entry: part) returned _)
   }
 
+  // The clerk is answered from the ledger that the next replay will give: the one that was just
+  // replayed, with what was committed and nothing else.
+  claim if succeeds {
+    last Ledger.unrecorded_part(before, _) returned part
+      and if part.crew.is_empty() {
+        identical(result, before) and commit never called
+      } else {
+        is_extended(before, part, result) and commit.calls.size == 1
+      }
+  }
+
   check_exists(folder)
   _lock = lock(folder)
   var replayed: Ledger? = none
@@ -115,6 +140,10 @@ fn commit(edit log: wal.BlockingLog, edit ledger: Ledger, entry: Entry) {
   claim if succeeds {
     wal.BlockingLog.append(record: bytes.encode(Record.entry(entry))) returned _
   }
+
+  // The log and the ledger each gain this entry, once.
+  claim wal.BlockingLog.append.calls.size <= 1
+  claim if succeeds { is_extended(old ledger, entry, ledger) }
 
   ledger.apply(entry)
   log.append(bytes.encode(Record.entry(entry)))

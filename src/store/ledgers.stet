@@ -48,14 +48,23 @@ pub fn Ledger.validate(self, entry: Entry) fails Refused {
   }
 }
 
+// Whether every member's timesheet can take the event.
+pub spec fn Ledger.accepts(self, entry: Entry) -> Bool {
+  every member in entry.crew {
+    (@sheets.get(member) else Timesheet.new()).refusal(entry.event) is none
+  }
+}
+
+// Whether `after` is `before` with this entry added, and nothing else.
+pub spec fn is_extended(before: Ledger, entry: Entry, after: Ledger) -> Bool {
+  after.limits == before.limits and identical(after.entries, before.entries + [entry])
+}
+
 // New entries and replayed ones both come through here, so they're counted in the same way.
 pub fn Ledger.apply(edit self, entry: Entry) fails Refused {
-  claim fails == entry.crew.any(member => (old self).refusal(member, entry.event) is not none)
+  claim succeeds == (old self).accepts(entry)
   claim if fails { identical(self, old self) }
-  claim if succeeds {
-    @limits == old @limits and identical(@entries, old @entries + [entry])
-  }
-
+  claim if succeeds { is_extended(old self, entry, self) }
   claim if succeeds {
     every member in entry.crew {
       @sheets.get(member) == with_event((old @sheets).get(member), entry.event)
@@ -74,6 +83,16 @@ pub fn Ledger.apply(edit self, entry: Entry) fails Refused {
 
   @validate(entry)
   for member in entry.crew {
+    invariant every other: Member {
+      spec before = (old @sheets).get(other)
+      if entry.crew.has(other) and not _rest.has(other) {
+        @sheets.get(other) == with_event(before, entry.event)
+          and @sheets.get(other)?.latest == entry.event
+      } else {
+        @sheets.get(other) == before
+      }
+    }
+
     edit sheet = @sheets.get_or_insert(member, Timesheet.new())
     sheet.record(entry.event) catch _ { panic("the event was checked for each member") }
   }
