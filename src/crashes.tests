@@ -31,6 +31,20 @@ test "whatever fails, an event is recorded for the whole crew or for nobody" wit
   })
 }
 
+test "an event whose acknowledgment is lost is kept, and can be repeated" with scenarios {
+  with_crew_on_duty(() => {
+    release = "off-duty ann --at 2020-01-04T19:00Z"
+    command = scenarios.start_command(release, has_piped_output: true)
+    command.close_output()
+    expect command.wait_for_exit(10s) == 3
+    expect command.stderr().contains("the command was carried out, but its output was lost")
+
+    scenarios.power_loss()
+    expect run_command("next-call ann").stdout == "ANN may next be called at 2020-01-05T06:00Z\n"
+    expect run_command(release).exit_code == 0
+  })
+}
+
 test "whatever fails, init can be run again" with scenarios {
   scenarios.run(main.main, autostart: false, () => {
     check_all_or_nothing("init", reads: ["next-call ann"], ignored_files: journal_files)

@@ -7,6 +7,26 @@ import io
 import system
 import clerk/commands
 import clerk/options { Options }
+import clerk/wording
+import server/wal
+import store/journal
+import store/ledgers { Ledger }
+
+// No event is acknowledged until the store has said that it's on disk.
+claim before wording.acknowledgment(_, _, _) { journal.record returned _ }
+
+// A ledger only changes by a replay or a commit, which the proof of replay covers.
+claim never uses Ledger.apply except [journal.replay, journal.commit]
+claim never uses wal.BlockingLog.append except [journal.create, journal.commit]
+
+// The journal is only ever added to. A checkpoint, a removal or a second file would break this.
+claim never uses files except [
+  files.read,
+  io.lock,
+  io.make_folders,
+  wal.open_blocking,
+  wal.BlockingLog.append,
+]
 
 fn report(exit_code: u8, message: Str) -> u8 {
   io.report(exit_code, "tieup: {system.unquoted_line(message)}")

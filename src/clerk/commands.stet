@@ -61,6 +61,15 @@ fn now() -> Time {
 }
 
 fn record(folder: Path, crew: [Member], kind: Kind, given: EventOptions) -> Text {
+  // What's acknowledged is what the store was given: this event, for all of this crew.
+  claim if succeeds {
+    any journal.record(_, saved, _) returned _ {
+      saved.crew == Set.of(crew)
+        and saved.event.kind == kind
+        and if given.at is some(at) { saved.event.at == at.time }
+    }
+  }
+
   entry = Entry { crew: Set.of(crew), event: Event { kind, at: given.at?.time else now() } }
   ledger = journal.record(folder, entry, (before, unrecorded) => {
     if not given.force and find_doubt(before, unrecorded, now()) is some(doubt) {

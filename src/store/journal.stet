@@ -58,6 +58,8 @@ fn check_exists(folder: Path) {
 
 // After a crash, the records that were replayed aren't safe until the log has copied them.
 fn open_log(folder: Path, edit ledger: Ledger?) -> wal.BlockingLog {
+  claim if succeeds { last wal.BlockingLog.is_ok returned true }
+
   log = wal.open_blocking(folder, log_name, saved => replay(edit ledger, saved))
   if not log.is_ok() {
     fail error.other("there's no disk space to recover the journal")
@@ -70,6 +72,7 @@ fn open_log(folder: Path, edit ledger: Ledger?) -> wal.BlockingLog {
 pub fn create(folder: Path, limits: Limits) {
   // The only record that this writes is the one that a replay takes these limits from.
   claim before wal.BlockingLog.append(_, saved) { saved == bytes.encode(Record.created(limits)) }
+  claim if succeeds { wal.BlockingLog.append never failed }
 
   io.make_folders(folder)
   _lock = lock(folder)
