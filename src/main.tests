@@ -209,3 +209,16 @@ test "an event in the future needs --force" with scenarios {
     expect output_of("next-call ann") == "ANN may next be called at a time after the year 9999\n"
   })
 }
+
+test "a time defaults to the clock's minute, and the next minute is in the future" with scenarios {
+  with_ledger(() => {
+    expect output_of("on-duty ann") == "ANN went on duty at 2027-03-01T09:00Z\n"
+    expect run_command("tie-up ann --at 2027-03-01T09:01Z") == refusal(
+      "that time is in the future, since it's now 2027-03-01T09:00Z (use --force to record it anyway)"
+    )
+
+    scenarios.wait(1h)
+    expect output_of("hours ann").starts_with("ANN has 11h00m left at 2027-03-01T10:00Z")
+    expect output_of("tie-up ann --at 2027-03-01T10:00Z") == "ANN tied up at 2027-03-01T10:00Z\n"
+  })
+}

@@ -2,7 +2,7 @@
 import unicode
 import hours/calendar { Time, format_minutes, format_time, month_of, months_between }
 import hours/remaining { remaining }
-import hours/rest { Limits, next_call, required_rest }
+import hours/rest { Limits, next_call, required_rest, rest_end }
 import hours/timesheets { Timesheet }
 import hours/tours { Tour, month_totals }
 import store/members { Member }
@@ -14,6 +14,14 @@ internal fn next_call_report(limits: Limits, member: Member, sheet: Timesheet) -
 }
 
 fn status(limits: Limits, sheet: Timesheet, at: Time) -> Text {
+  // Nobody is said to be rested on a tour, or before every rest that they're owed has ended.
+  claim if result == "rested" {
+    sheet.open is none
+      and every index in 0..sheet.finished.size { at >= rest_end(limits, sheet, index) }
+  }
+
+  claim if next_call(limits, sheet) is some(call) and at >= call { result == "rested" }
+
   if sheet.open is some(open) { return describe_activity(open.activity) }
   call = next_call(limits, sheet) else panic("there's no open tour")
   if at < call { "resting until {describe_call(call)}" } else { "rested" }
