@@ -1,4 +1,5 @@
 // Kills, power cuts, failing disks and clerks who work at the same time.
+import io
 import server/scenarios { check_all_or_nothing, check_concurrent, run_command }
 import ./main
 
@@ -64,6 +65,20 @@ test "two commands at once act as if one ran after the other" (
   second: Concurrent,
 ) with scenarios {
   with_crew_on_duty(() => check_concurrent(first.arguments, second.arguments, reads: reads))
+}
+
+// Otherwise it could answer from an event that's written, but that a failed sync then takes back.
+test "a question waits while another clerk is recording" with scenarios {
+  with_crew_on_duty(() => {
+    question = scenarios.main_host().run_function(() => {
+      _lock = io.lock("data/")
+      waiting = scenarios.start_command("next-call ann")
+      expect waiting.wait_for_exit(10s) is none
+      waiting
+    })
+
+    expect question.wait_for_exit(10s) == 0
+  })
 }
 
 test "a damaged record is reported, and never skipped" with scenarios {
