@@ -198,6 +198,20 @@ test "a tour that starts during required rest needs --force" with scenarios {
   })
 }
 
+test "the clerk is told everything that --force would override" with scenarios {
+  with_ledger(() => {
+    _ = output_of("on-duty ann bob --at 2027-02-28T20:00Z")
+    _ = output_of("off-duty ann --at 2027-03-01T07:00Z")
+    _ = output_of("off-duty bob --at 2027-03-01T08:00Z")
+    future = "that time is in the future, since it's now 2027-03-01T09:00Z"
+    ann = "ANN is resting until 2027-03-01T17:00Z"
+    bob = "BOB is resting until 2027-03-01T18:00Z"
+    advice = "(use --force to record it anyway)"
+    expect run_command("on-duty ann cy bob") == refusal("{ann}; {bob} {advice}")
+    expect run_command("on-duty ann --at 2027-03-01T09:05Z") == refusal("{future}; {ann} {advice}")
+  })
+}
+
 test "an event in the future needs --force" with scenarios {
   with_ledger(() => {
     _ = output_of("on-duty ann")
