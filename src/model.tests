@@ -83,10 +83,18 @@ fn Person.allowed(self) -> List<Verb> {
 
 fn Person.has(self, verb: Verb, at: Int) -> Bool { @last_verb == verb and @last_at == at }
 
-fn Person.accepts(self, verb: Verb, at: Int, force: Bool) -> Bool {
-  latest = @last_at else return verb is :on_duty
-  is_early = verb is :on_duty and at < @callable_at and not force
-  @allowed().has(verb) and at >= latest and not is_early
+fn Person.accepts(self, verb: Verb, at: Int) -> Bool {
+  @allowed().has(verb) and at >= (@last_at else at)
+}
+
+// What the clerk has to be told before an event that's accepted can be forced.
+fn Person.warnings(self, verb: Verb, at: Int) -> List<Text> {
+  var warnings = List<Text>()
+  if verb is :on_duty and not @releases.is_empty() and at < @callable_at {
+    warnings.push("{@id} is resting until {stamp(@callable_at)}")
+  }
+
+  warnings
 }
 
 fn Person.pass_time(edit self, until: Int) {
@@ -197,8 +205,15 @@ fn take_step(edit people: [Person], step: Step) {
   flag = if step.force { " --force" } else { "" }
   result = run_command("{verb.word} {ids} --at {stamp(at)}{flag}")
   affected = members.filter(member => not people[member].has(verb, at))
-  if affected.any(member => not people[member].accepts(verb, at, step.force)) {
+  if affected.any(member => not people[member].accepts(verb, at)) {
     expect (result.exit_code, result.stdout) == (1, "")
+    return
+  }
+
+  warnings = affected.flat_map(member => people[member].warnings(verb, at))
+  if not warnings.is_empty() and not step.force {
+    expect (result.exit_code, result.stdout) == (1, "")
+    expect result.stderr == "tieup: {warnings.join("; ")} (use --force to record it anyway)\n"
     return
   }
 

@@ -24,6 +24,16 @@ internal fn find_doubt(ledger: Ledger, entry: Entry, now: Time) -> Doubt? {
     }
   }
 
+  // Everyone whose rest the event would cut short is named, whatever else is in doubt.
+  claim every member in entry.crew {
+    if entry.event.kind is :on_duty
+      and ledger.sheets.get(member) is some(sheet)
+      and next_call(ledger.limits, sheet) is some(call)
+      and entry.event.at < call {
+      result == :resting(member, call)
+    }
+  }
+
   // Nobody who is rested is held back.
   claim if result is :resting(member, until) {
     entry.event.kind is :on_duty
