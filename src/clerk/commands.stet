@@ -9,7 +9,7 @@ import hours/timesheets { Event, Kind, Timesheet }
 import store/journal
 import store/ledgers { Entry, Refused }
 import store/members { Member }
-import ./doubts { find_doubt }
+import ./doubts { describe_doubts, find_doubts }
 import ./options { Command, EventOptions }
 import ./reports
 import ./wording
@@ -72,9 +72,9 @@ fn record(folder: Path, crew: [Member], kind: Kind, given: EventOptions) -> Text
 
   entry = Entry { crew: Set.of(crew), event: Event { kind, at: given.at?.time else now() } }
   ledger = journal.record(folder, entry, (before, unrecorded) => {
-    if not given.force and find_doubt(before, unrecorded, now()) is some(doubt) {
-      fail Failure.refused(doubt.describe())
-    }
+    if given.force { return }
+    doubts = find_doubts(before, unrecorded, now())
+    if not doubts.is_empty() { fail Failure.refused(describe_doubts(doubts)) }
   })
 
   var text = ""

@@ -10,11 +10,12 @@ internal type Doubt =
   | in_future(now: Time)  // A mistyped year would shut out all of the member's later events.
   | resting(member: Member, until: Int)
 
-internal fn find_doubt(ledger: Ledger, entry: Entry, now: Time) -> Doubt? {
-  claim (result is :in_future(_)) == (entry.event.at > now)
+// Lists every doubt, since --force overrides them all at once.
+internal fn find_doubts(ledger: Ledger, entry: Entry, now: Time) -> List<Doubt> {
+  claim result.has(:in_future(now)) == (entry.event.at > now)
 
   // Nobody in the crew starts a tour unquestioned before every rest that they're owed has ended.
-  claim if result is none and entry.event.kind is :on_duty {
+  claim if result.is_empty() and entry.event.kind is :on_duty {
     every member in entry.crew {
       if ledger.sheets.get(member) is some(sheet) and sheet.open is none {
         every index in 0..sheet.finished.size {
@@ -27,39 +28,46 @@ internal fn find_doubt(ledger: Ledger, entry: Entry, now: Time) -> Doubt? {
   // Everyone whose rest the event would cut short is named, whatever else is in doubt.
   claim every member in entry.crew {
     if entry.event.kind is :on_duty
-      and ledger.sheets.get(member) is some(sheet)
-      and next_call(ledger.limits, sheet) is some(call)
-      and entry.event.at < call {
-      result == :resting(member, call)
+        and ledger.sheets.get(member) is some(sheet)
+        and next_call(ledger.limits, sheet) is some(call)
+        and entry.event.at < call {
+      result.has(:resting(member, call))
     }
   }
 
-  // Nobody who is rested is held back.
-  claim if result is :resting(member, until) {
-    entry.event.kind is :on_duty
-      and entry.crew.has(member)
-      and entry.event.at < until
-      and ledger.sheets.get(member) is some(sheet)
-      and next_call(ledger.limits, sheet) == until
+  // Nobody is held back for a reason that doesn't apply.
+  claim every doubt in result {
+    match doubt {
+      :in_future(_) => entry.event.at > now
+      :resting(member, until) => entry.event.kind is :on_duty
+        and entry.crew.has(member)
+        and entry.event.at < until
+        and ledger.sheets.get(member) is some(sheet)
+        and next_call(ledger.limits, sheet) == until
+    }
   }
 
-  if entry.event.at > now { return :in_future(now) }
-  if entry.event.kind is not :on_duty { return none }
+  var doubts = List<Doubt>()
+  if entry.event.at > now { doubts.push(:in_future(now)) }
   for member in entry.crew {
     sheet = ledger.sheets.get(member) else continue
-    if next_call(ledger.limits, sheet) is some(call) and entry.event.at < call {
-      return :resting(member, call)
+    if entry.event.kind is :on_duty
+        and next_call(ledger.limits, sheet) is some(call)
+        and entry.event.at < call {
+      doubts.push(:resting(member, call))
     }
   }
 
-  none
+  doubts
 }
 
-internal fn Doubt.describe(self) -> Text {
-  reason = match self {
+fn Doubt.describe(self) -> Text {
+  match self {
     :in_future(now) => "that time is in the future, since it's now {format_time(now)}"
     :resting(member, until) => "{member} is resting until {describe_call(until)}"
   }
+}
 
-  "{reason} (use --force to record it anyway)"
+internal fn describe_doubts(doubts: [Doubt]) -> Text {
+  "{doubts.map(doubt => doubt.describe()).join("; ")} (use --force to record it anyway)"
 }
