@@ -46,3 +46,50 @@ test "a journal with a file missing isn't taken for no ledger" with scenarios {
     expect result.stderr.contains("one of the journal's two files is missing")
   })
 }
+
+type Harm = cut_from | wiped_from | bit_flipped
+
+fn harmed(take saved: List<u8>, harm: Harm, at: Int) -> List<u8> {
+  match harm {
+    :cut_from => saved.truncate(at)
+    :wiped_from => for edit byte in saved[at..] { byte = 0 }
+    :bit_flipped => saved[at] ^= 1
+  }
+
+  saved
+}
+
+// A question either answers as it would have, or fails without saying that there's no ledger. Nor
+// does recording, or starting again, get it to answer differently.
+fn check_whole_or_stopped() {
+  for command in ["next-call ann", "on-duty cy", "init"] {
+    expect not run_command(command).stderr.contains("no ledger")
+    result = run_command("next-call ann")
+    expect result.exit_code == 3 or result.stdout == "ANN is on a tour, and can't be called\n"
+  }
+}
+
+test "no harm to a file makes the ledger forget an acknowledged event" with scenarios {
+  with_ann_on_tour(() => {
+    scenarios.power_loss()  // This loses the log's own mark that the last record was synced.
+    path = each("data/journal.0", "data/journal.1")
+    saved = contents(path)
+    used = saved.find_last_where(byte => byte != 0) else panic("the file is blank")
+    scenarios.write_file(path, harmed(saved, each(Harm.all), each(0..=used)))
+    check_whole_or_stopped()
+  })
+}
+
+test "nor does losing either file, or both" with scenarios {
+  with_ann_on_tour(() => {
+    for path in each("journal.0", "journal.1", "journal.0 journal.1").words() {
+      if each(true, false) {
+        scenarios.remove_file("data/{path}")
+      } else {
+        scenarios.write_file("data/{path}", "")
+      }
+    }
+
+    check_whole_or_stopped()
+  })
+}
