@@ -34,9 +34,9 @@
   and a question about an unknown ID is refused.
 - `hours` can't ask about a time before the member's latest event.
 - Times run from 1970 to 9999.
-- A damaged record stops every command. But a journal that has lost its end, as in a backup that was
-  cut short, looks like an interrupted write, and opens without the missing events.
-- The journal is two files, of which one is a spare. If either is deleted, questions say that
-  there's no ledger. The next event or `init` replaces a missing spare, but reports damage if it's
-  the records that are gone.
+- A damaged record stops every command, and so does a journal with fewer records than the file
+  `acknowledged` says. Deleting that file accepts the loss. Without it, as in a ledger from an earlier
+  build, a lost end goes unnoticed. The next event or `init` writes it again.
+- The journal is two files, of which one is a spare. If either is deleted, questions say so. The next
+  event or `init` replaces a missing spare, but reports damage if it's the records that are gone.
 - The journal's files belong to the account that ran `init`, and no other can read them.

@@ -1,4 +1,5 @@
 // A ledger whose files were cut short, wiped or deleted, as by a bad copy or a bad disk.
+import file_details
 import server/scenarios { run_command }
 import ./main
 
@@ -20,11 +21,18 @@ fn contents(path: Str) -> List<u8> {
   scenarios.read_file_bytes(path) else panic("there's no such file")
 }
 
-// Cuts the journal in the middle of its last record.
+// Cuts the journal in the middle of its last record. A recovery moves the records to the other
+// file.
 fn lose_last_event() {
-  saved = contents("data/journal.0")
+  path = if contents("data/journal.0").contains("ANN") {
+    "data/journal.0"
+  } else {
+    "data/journal.1"
+  }
+
+  saved = contents(path)
   last_id = saved.find_last('A') else panic("ANN wasn't saved")
-  scenarios.write_file("data/journal.0", saved[..last_id])
+  scenarios.write_file(path, saved[..last_id])
 }
 
 test "a journal that has lost an acknowledged event stops every command" with scenarios {
@@ -91,5 +99,39 @@ test "nor does losing either file, or both" with scenarios {
     }
 
     check_whole_or_stopped()
+  })
+}
+
+test "deleting the tally accepts a loss, and the next event starts a new one" with scenarios {
+  with_ann_on_tour(() => {
+    lose_last_event()
+    expect run_command("next-call ann").stderr.contains("has 3 of 4")
+    scenarios.remove_file("data/acknowledged")
+    expect run_command("next-call ann").stdout == "ANN may next be called at 2020-01-05T06:00Z\n"
+    expect run_command(events[2]).exit_code == 0
+    lose_last_event()
+    expect run_command("next-call ann").exit_code == 3
+  })
+}
+
+test "a tally that can't be read is reported" with scenarios {
+  with_ann_on_tour(() => {
+    scenarios.write_file("data/acknowledged", each("", "four\n"))
+    result = run_command(each("next-call ann", "on-duty cy"))
+    expect result.exit_code == 3 and result.stderr.contains("acknowledged is damaged")
+  })
+}
+
+test "a tally that can't be saved leaves the event recorded, and says so" with scenarios {
+  with_ann_on_tour(() => {
+    release = "off-duty ann --at 2020-01-06T08:00Z"
+    scenarios.main_host().run_function(() => file_details.chmod("data/acknowledged", 0o400))
+    result = run_command(release)
+    expect result.exit_code == 3 and result.stderr.contains("carried out, but should be repeated")
+    expect run_command("next-call ann").stdout == "ANN may next be called at 2020-01-06T18:00Z\n"
+
+    scenarios.main_host().run_function(() => file_details.chmod("data/acknowledged", 0o600))
+    expect run_command(release).exit_code == 0
+    expect scenarios.read_file("data/acknowledged") == "5\n"
   })
 }

@@ -11,6 +11,7 @@ import clerk/wording
 import server/wal
 import store/journal
 import store/ledgers { Ledger }
+import store/tally
 
 // No event is acknowledged until the store has said that it's on disk.
 claim before wording.acknowledgment(_, _, _) { journal.record returned _ }
@@ -19,11 +20,12 @@ claim before wording.acknowledgment(_, _, _) { journal.record returned _ }
 claim never uses Ledger.apply except [journal.replay, journal.commit]
 claim never uses wal.BlockingLog.append except [journal.create, journal.commit]
 
-// The journal is only ever added to. A checkpoint, a removal or a second file would break this.
+// The journal is only ever added to. A checkpoint or a removal would break this.
 claim never uses files except [
   files.read,
   io.lock,
   io.make_folders,
+  tally.save,
   wal.open_blocking,
   wal.BlockingLog.append,
 ]

@@ -9,6 +9,7 @@ import hours/timesheets { Event, Kind, Timesheet }
 import store/journal
 import store/ledgers { Entry, Refused }
 import store/members { Member }
+import store/tally
 import ./doubts { describe_doubts, find_doubts }
 import ./options { Command, EventOptions }
 import ./reports
@@ -27,6 +28,15 @@ pub fn run(folder: Path, command: Command) -> Text fails Failure {
         Failure.broken("there's no ledger there: check --data, or start one with init")
       journal.Problem(:other_limits(limits)) =>
         Failure.refused("the ledger already exists, with {wording.describe_limits(limits)}")
+      journal.Problem(:missing_file) => Failure.broken(
+        "one of the journal's two files is missing: init replaces it if it was only the spare"
+      )
+      journal.Problem(:lost_records(found, expected)) => Failure.broken(
+        "the journal has lost records, and has {found} of {expected}: restore a backup, "
+          + "or delete the file {tally.file_name} to go on without them"
+      )
+      journal.Problem(:not_tallied(reason)) =>
+        Failure.broken("the command was carried out, but should be repeated: {reason}")
       error.Error(reason) => Failure.broken(reason.operator_message())
       io.Error(reason) => Failure.broken("{reason}")
     }

@@ -1,5 +1,5 @@
-// The ledger's files. The journal is the only thing that's saved, and every run replays it. It's
-// never replaced by a checkpoint, because the events themselves are the railroad's record.
+// The ledger's files. Every answer comes from the journal, and every run replays it. It's never
+// replaced by a checkpoint, because the events themselves are the railroad's record.
 pub module
 
 part replay_proof
@@ -10,15 +10,22 @@ import io
 import hours/rest { Limits }
 import server/wal
 import ./ledgers { Entry, Ledger, is_extended }
+import ./tally
 
 pub const log_name = "journal"
+const log_files: List<Text> = ["{log_name}.0", "{log_name}.1"]
 
 // The limits are the first record, so that a replay doesn't depend on anything outside the journal.
 pub type Record = created(Limits) | entry(Entry)
 
 pub Record is Bytes { is_saved = true }
 
-pub type Problem = no_ledger | other_limits(Limits)
+pub type Problem =
+  | no_ledger
+  | other_limits(Limits)
+  | missing_file
+  | lost_records(found: Int, expected: Int)
+  | not_tallied(io.Error)  // The record is on disk all the same.
 
 // Returns false if the record can't be read, or isn't one that could have been accepted here.
 fn replay(edit ledger: Ledger?, saved: [u8]) -> Bool {
@@ -51,9 +58,22 @@ fn lock(folder: Path, shared: Bool = false) -> io.Lock { io.lock("{folder}/", sh
 
 // Opening a log that isn't there would create one, even in a folder that was named by mistake.
 fn check_exists(folder: Path) {
-  if not io.exists("{folder}/{log_name}.0") and not io.exists("{folder}/{log_name}.1") {
+  if not tally.exists(folder) and not log_files.any(name => io.exists("{folder}/{name}")) {
     fail Problem.no_ledger
   }
+}
+
+// There's a record for the limits, and one for each entry.
+fn record_count(ledger: Ledger) -> Int { 1 + ledger.entry_count }
+
+fn check_complete(folder: Path, replayed: Ledger?) {
+  found = if replayed is some(ledger) { record_count(ledger) } else { 0 }
+  expected = tally.load(folder)
+  if found < expected { fail Problem.lost_records(found, expected) }
+}
+
+fn update_tally(folder: Path, ledger: Ledger) {
+  tally.save(folder, record_count(ledger)) catch e { fail Problem.not_tallied(e) }
 }
 
 // After a crash, the records that were replayed aren't safe until the log has copied them.
@@ -65,6 +85,7 @@ fn open_log(folder: Path, edit ledger: Ledger?) -> wal.BlockingLog {
     fail error.other("there's no disk space to recover the journal")
   }
 
+  check_complete(folder, ledger)
   log
 }
 
@@ -82,6 +103,8 @@ pub fn create(folder: Path, limits: Limits) {
     none => log.append(bytes.encode(Record.created(limits)))
     some(ledger) => if ledger.limits != limits { fail Problem.other_limits(ledger.limits) }
   }
+
+  update_tally(folder, take existing else Ledger.new(limits))
 }
 
 // Replays the journal without changing it.
@@ -94,9 +117,13 @@ pub fn load(folder: Path) -> Ledger {
     log_name,
     saved => replay(edit ledger, saved),
   ) catch error.Error { cause: :missing, .. } {
-    fail Problem.no_ledger  // A crash stopped `create` before it had made both files.
+    // If a crash stopped `create` before it had made both files, nothing was written to either.
+    if log_files.any(name => io.stat("{folder}/{name}") is some(file) and file.size > 0) {
+      fail Problem.missing_file
+    }
   }
 
+  check_complete(folder, ledger)
   take ledger else fail Problem.no_ledger
 }
 
@@ -120,6 +147,9 @@ pub fn record<E>(folder: Path, entry: Entry, approve: fn(Ledger, Entry) fails E)
       }
   }
 
+  // The tally covers all that's acknowledged, even an entry that an interrupted run left.
+  claim if succeeds { tally.save(record_count: 1 + result.entries.size) returned _ }
+
   check_exists(folder)
   _lock = lock(folder)
   var replayed: Ledger? = none
@@ -133,6 +163,7 @@ pub fn record<E>(folder: Path, entry: Entry, approve: fn(Ledger, Entry) fails E)
     commit(edit log, edit ledger, unrecorded)
   }
 
+  update_tally(folder, ledger)
   ledger
 }
 

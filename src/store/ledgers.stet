@@ -13,10 +13,12 @@ pub data Refused { member: Member, reason: Refusal }
 pub type Ledger {
   pub readonly limits: Limits,
   pub readonly sheets: Map<Member, Timesheet> = Map(),
+  pub readonly entry_count: Int = 0,
   pub readonly entries: ProofOnly<List<Entry>> = proof_only([]),  // All that were applied, in order
 }
   // A timesheet has each event that named its member, and depends on nothing else.
   claim every member: Member { @sheets.get(member) == timesheet_from(@entries, member) }
+  claim @entry_count == @entries.size
 
 pub spec fn timesheet_from(entries: [Entry], member: Member) -> Timesheet? {
   entry = entries.last() else return none
@@ -97,6 +99,7 @@ pub fn Ledger.apply(edit self, entry: Entry) fails Refused {
     sheet.record(entry.event) catch _ { panic("the event was checked for each member") }
   }
 
+  @entry_count += 1
   @entries = proof_only(@entries + [entry])
 }
 
