@@ -58,3 +58,20 @@ test "a journal that breaks the rules is reported as damaged" {
   for saved in histories[each(0..4)] { log.append(saved) }
   expect load("data") fails error.Error { cause: :damaged, .. }
 }
+
+test "what a question saw after a kill is still there after a power cut" {
+  create("data", limits)
+  _ = add(entry("ann", :on_duty, 100))
+
+  // These are enough to try a kill before each of a command's changes to the disk, and after all.
+  Disk.snapshot_at = each(0..30)
+  before = Disk.changes_tried
+  _ = add(entry("ann", :off_duty, 900))
+  expect Disk.changes_tried - before < 30
+
+  with Fs, Disk, FileInfo, FileControl = Disk.at_snapshot() {
+    seen = contents(load("data"))
+    Disk.restart(0)
+    expect contents(load("data")) == seen
+  }
+}
