@@ -25,6 +25,7 @@ claim never uses files except [
   files.read,
   io.lock,
   io.make_folders,
+  io.sync,
   tally.save,
   wal.open_blocking,
   wal.BlockingLog.append,

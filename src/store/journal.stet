@@ -111,11 +111,11 @@ pub fn create(folder: Path, limits: Limits) {
 pub fn load(folder: Path) -> Ledger {
   check_exists(folder)
   _lock = lock(folder, shared: true)
-  var ledger: Ledger? = none
+  var replayed: Ledger? = none
   wal.read(
     folder,
     log_name,
-    saved => replay(edit ledger, saved),
+    saved => replay(edit replayed, saved),
   ) catch error.Error { cause: :missing, .. } {
     // If a crash stopped `create` before it had made both files, nothing was written to either.
     if log_files.any(name => io.stat("{folder}/{name}") is some(file) and file.size > 0) {
@@ -123,8 +123,15 @@ pub fn load(folder: Path) -> Ledger {
     }
   }
 
-  check_complete(folder, ledger)
-  take ledger else fail Problem.no_ledger
+  check_complete(folder, replayed)
+  ledger = take replayed else fail Problem.no_ledger
+
+  // A run that was killed may have left a record that a power cut could still take back.
+  if record_count(ledger) > tally.load(folder) {
+    for name in log_files { io.sync("{folder}/{name}") }
+  }
+
+  ledger
 }
 
 // Returns the ledger with the entry in it, once that's safely on disk. `approve` sees the part of
