@@ -57,6 +57,27 @@ test "a repeated command is acknowledged again" with scenarios {
   })
 }
 
+test "a command that's repeated after another in the same minute needs --force" with scenarios {
+  with_ledger(() => {
+    _ = output_of("on-duty ann --at 2020-01-04T06:00Z")
+    _ = output_of("tie-up ann --at 2020-01-04T16:00Z")
+    _ = output_of("transport-start ann --at 2020-01-04T16:10Z")
+
+    // She changes vehicles.
+    arrival = "transport-end ann --at 2020-01-04T17:00Z"
+    _ = output_of(arrival)
+    _ = output_of("transport-start ann --at 2020-01-04T17:00Z")
+    expect run_command(arrival) == refusal(
+      "ANN already has this event, earlier in the same minute (use --force to record it anyway)"
+    )
+
+    question = "hours ann --at 2020-01-04T17:30Z"
+    expect output_of(question).contains("is in transport")
+    _ = output_of("{arrival} --force")
+    expect output_of(question).contains("is tied up and waiting")
+  })
+}
+
 test "init sets the limits once" with scenarios {
   with_machine(() => {
     limits = "tour limit 8h30m, month limit 100h00m, base rest 8h00m"
