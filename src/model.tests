@@ -289,3 +289,26 @@ test "the model agrees about a crew that passes each limit, in two months" with 
   expect people[0].releases.map(release => release.rest) == [40, 60, 70]
   expect people[1].releases.map(release => release.rest) == [30, 30, 40]
 }
+
+data Move { choice: u8, is_a_minute_later: Bool }
+
+// This doesn't use the model's rule for a repeat. With no base rest, nothing else is in doubt.
+test "repeating any earlier command without --force records nothing" (moves: [Move; 8])
+    with scenarios {
+  scenarios.run(main.main, autostart: false, () => {
+    expect run_command("init --base-rest 0h").exit_code == 0
+    var person = Person { id: "ANN" }, at = 0, given = List<Text>()
+    for move in moves {
+      allowed = person.allowed()
+      person.last_verb = allowed[Int(move.choice) % allowed.size]
+      if move.is_a_minute_later { at += 1 }
+      command = "{person.last_verb.word} ann --at {stamp(at)}"
+      expect run_command("{command} --force").exit_code == 0
+      given.push(command)
+      for earlier in given {
+        expect run_command(earlier).exit_code is 0 | 1
+        expect scenarios.read_file("data/acknowledged") == "{1 + given.size}\n"
+      }
+    }
+  })
+}
