@@ -25,7 +25,7 @@
 - A tour goes: on duty, then perhaps a tie-up and any number of rides, then off duty. A ride needs a
   tie-up before it and has to end before the release. Nobody goes back to work after a tie-up.
 - Events may share a minute. One that's the same as the member's latest is acknowledged again, and
-  isn't recorded twice.
+  isn't recorded twice. One that's the same as an earlier event in that minute needs `--force`.
 - A tour is recorded however far it runs past a limit.
 - A tour that crosses into a new month is split at midnight, and an excess in either month counts.
 - A tour that was forced during a rest doesn't cancel it. The next call is when the later rest ends.

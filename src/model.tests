@@ -45,6 +45,7 @@ data Person {
   id: Text,
   last_verb: Verb = :off_duty,
   last_at: Int? = none,
+  events: List<(Verb, Int)> = [],
   started_at: Int = 0,
   minutes: List<WorkedMinute> = [],
   releases: List<Release> = [],
@@ -90,6 +91,10 @@ fn Person.accepts(self, verb: Verb, at: Int) -> Bool {
 // What the clerk has to be told before an event that's accepted can be forced.
 fn Person.warnings(self, verb: Verb, at: Int) -> List<Text> {
   var warnings = List<Text>()
+  if @events.has((verb, at)) {
+    warnings.push("{@id} already has this event, earlier in the same minute")
+  }
+
   if verb is :on_duty and not @releases.is_empty() and at < @callable_at {
     warnings.push("{@id} is resting until {stamp(@callable_at)}")
   }
@@ -114,6 +119,7 @@ fn Person.tour(self, index: Int) -> List<WorkedMinute> {
 fn Person.record(edit self, verb: Verb, at: Int) {
   @pass_time(at)
   @last_verb = verb
+  @events.push((verb, at))
   if verb is :on_duty { @started_at = at }
   if verb is not :off_duty { return }
 

@@ -9,6 +9,7 @@ import ./wording { describe_call }
 internal type Doubt =
   | in_future(now: Time)  // A mistyped year would shut out all of the member's later events.
   | resting(member: Member, until: Int)
+  | repeated(member: Member)  // It may be a command given twice, or really have happened twice.
 
 // Lists every doubt, since --force overrides them all at once.
 internal fn find_doubts(ledger: Ledger, entry: Entry, now: Time) -> List<Doubt> {
@@ -35,6 +36,13 @@ internal fn find_doubts(ledger: Ledger, entry: Entry, now: Time) -> List<Doubt> 
     }
   }
 
+  // So is everyone who has the event already.
+  claim every member in entry.crew {
+    if ledger.sheets.get(member) is some(sheet) and sheet.has_in_latest_minute(entry.event) {
+      result.has(:repeated(member))
+    }
+  }
+
   // Nobody is held back for a reason that doesn't apply.
   claim every doubt in result {
     match doubt {
@@ -44,6 +52,9 @@ internal fn find_doubts(ledger: Ledger, entry: Entry, now: Time) -> List<Doubt> 
         and entry.event.at < until
         and ledger.sheets.get(member) is some(sheet)
         and next_call(ledger.limits, sheet) == until
+      :repeated(member) => entry.crew.has(member)
+        and ledger.sheets.get(member) is some(sheet)
+        and sheet.has_in_latest_minute(entry.event)
     }
   }
 
@@ -51,6 +62,7 @@ internal fn find_doubts(ledger: Ledger, entry: Entry, now: Time) -> List<Doubt> 
   if entry.event.at > now { doubts.push(:in_future(now)) }
   for member in entry.crew {
     sheet = ledger.sheets.get(member) else continue
+    if sheet.has_in_latest_minute(entry.event) { doubts.push(:repeated(member)) }
     if entry.event.kind is :on_duty
         and next_call(ledger.limits, sheet) is some(call)
         and entry.event.at < call {
@@ -65,6 +77,7 @@ fn Doubt.describe(self) -> Text {
   match self {
     :in_future(now) => "that time is in the future, since it's now {format_time(now)}"
     :resting(member, until) => "{member} is resting until {describe_call(until)}"
+    :repeated(member) => "{member} already has this event, earlier in the same minute"
   }
 }
 

@@ -33,7 +33,7 @@ pub data LimitOptions {
 
 pub data EventOptions {
   at: GivenTime?,  // when it happened, such as 2027-01-07T06:30-06:00 (default: now)
-  force: Bool,     // record it even if it's in the future, or starts a tour during required rest
+  force: Bool,     // record it even if it's in the future, cuts a rest short or looks like a repeat
 }
 
 pub data HoursOptions {
