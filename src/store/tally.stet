@@ -9,13 +9,21 @@ import io
 // This sorts before the journal's files, so that a copy that goes by name takes it first.
 pub const file_name = "acknowledged"
 
-internal fn exists(folder: Path) -> Bool { io.exists("{folder}/{file_name}") }
+fn path_in(folder: Path) -> Path { "{folder}/{file_name}" }
+
+internal fn exists(folder: Path) -> Bool { io.exists(path_in(folder)) }
 
 internal fn load(folder: Path) -> Int {
-  text = io.read_text("{folder}/{file_name}") catch io.Error { reason: :missing, .. } { return 0 }
+  text = io.read_text(path_in(folder)) catch io.Error { reason: :missing, .. } { return 0 }
   text.trim().to_int() else fail error.other(
     "the file {file_name} is damaged: delete it, and the next event replaces it"
   )
 }
 
-pub fn save(folder: Path, record_count: Int) { io.save("{folder}/{file_name}", "{record_count}\n") }
+pub fn save(folder: Path, record_count: Int) {
+  // main's claim about files lets this function off, so here's all that it may touch.
+  claim never uses files except [io.save]
+  claim before io.save(path, _) { path == path_in(folder) }
+
+  io.save(path_in(folder), "{record_count}\n")
+}
