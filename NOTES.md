@@ -11,7 +11,19 @@
    at that release, even the part that has already lengthened an earlier rest.
 5. **Whose month?** The calendar month in UTC, so that no machine's time zone can change a replay.
 6. **How is a mistake corrected?** The spec has no way, so there's none. An event that looks like a
-   mistake, because it's in the future or starts a tour during required rest, needs `--force`.
+   mistake, because it's in the future, starts a tour during required rest or may be a repeat, needs
+   `--force`. A time that's too early isn't questioned: a tour started in 2026 for 2027 leaves a rest
+   of a year, for good. A command that voids an event, or `--force` for a very long tour, would help.
+7. **Should members be enrolled first?** A first `on-duty` adds the member, so `on-duty anne` puts a
+   new person on duty while ANN is resting. A roster would refuse that.
+8. **Does a rest start again when it's interrupted?** Here a tour that was forced during a rest
+   neither cancels nor restarts it, and the next call is when the later rest ends. So the member may
+   never get the longer rest in one piece.
+9. **How much time is left when the month is about to end?** Here it's the smaller of the tour's and
+   the month's. With 30 minutes of the month's limit unused at 23:50 on its last day, `hours` says
+   0h30m, though a whole tour would pass no limit.
+10. **Do clerks have their own accounts?** The journal's files belong to the account that ran `init`,
+    and no other can read them. Clerks have to share it, or be given access to the folder's files.
 
 ## Rules that must always hold
 1. An event that was acknowledged is never lost, whenever the program or the power fails.
@@ -28,10 +40,8 @@
   isn't recorded twice. One that's the same as an earlier event in that minute needs `--force`.
 - A tour is recorded however far it runs past a limit.
 - A tour that crosses into a new month is split at midnight, and an excess in either month counts.
-- A tour that was forced during a rest doesn't cancel it. The next call is when the later rest ends.
-- The time left is the smaller of the tour's and the month's, even if the month is about to end.
-- An ID is ASCII letters, digits, `-`, `_` and `.`, in either case. A first `on-duty` adds the member,
-  and a question about an unknown ID is refused.
+- An ID is ASCII letters, digits, `-`, `_` and `.`, in either case. A question about an unknown ID is
+  refused.
 - `hours` can't ask about a time before the member's latest event.
 - Times run from 1970 to 9999.
 - A damaged record stops every command, and so does a journal with fewer records than the file
@@ -39,4 +49,4 @@
   build, a lost end goes unnoticed. The next event or `init` writes it again.
 - The journal is two files, of which one is a spare. If either is deleted, questions say so. The next
   event or `init` replaces a missing spare, but reports damage if it's the records that are gone.
-- The journal's files belong to the account that ran `init`, and no other can read them.
+- Even with no crash, about one event in 16 has the journal copied to its spare, which needs the room.
