@@ -78,6 +78,7 @@ fn check_whole_or_stopped() {
 }
 
 test "no harm to a file makes the ledger forget an acknowledged event" with scenarios {
+  run_as_written()  // This does its own damage, and the shorter tests here get stet's.
   with_ann_on_tour(() => {
     scenarios.power_loss()  // This loses the log's own mark that the last record was synced.
     path = each("data/journal.0", "data/journal.1")
