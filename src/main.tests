@@ -137,6 +137,32 @@ test "hours and next-call follow a crew member through a tour and its rest" with
   })
 }
 
+test "the time left goes on past midnight at the end of a month" with scenarios {
+  with_ledger(() => {
+    for day in 1..=23 {
+      date = "2026-12-{day.zero_pad(2)}"
+      _ = output_of("on-duty ann --at {date}T06:00Z")
+      _ = output_of("off-duty ann --at {date}T{if day < 23 { "18:00" } else { "14:10" }}Z")
+    }
+
+    expect output_of("hours ann --at 2026-12-31T21:00Z") == """
+      ANN has 12h00m left at 2026-12-31T21:00Z, and is rested
+                 on duty  limbo    left
+      next tour    0h00m  0h00m  12h00m
+      2026-12    272h10m  0h00m   3h50m
+
+      """
+
+    // December's unused time lasts exactly until midnight from 20:10.
+    expect output_of("hours ann --at 2026-12-31T20:09Z").starts_with("ANN has 3h50m left")
+    expect output_of("hours ann --at 2026-12-31T20:10Z").starts_with("ANN has 12h00m left")
+
+    _ = output_of("on-duty ann --at 2026-12-31T21:00Z")
+    expect output_of("hours ann --at 2026-12-31T23:59Z").starts_with("ANN has 9h01m left")
+    expect output_of("hours ann --at 2027-01-01T00:00Z").starts_with("ANN has 9h00m left")
+  })
+}
+
 test "history lists the finished tours and the months" with scenarios {
   with_ledger(() => {
     _ = output_of("on-duty ann --at 2020-01-31T12:00Z")
