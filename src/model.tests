@@ -150,6 +150,19 @@ fn Person.next_call(self) -> Text {
   }
 }
 
+// Goes on a minute at a time, and stops at the first that passes a limit.
+fn Person.time_left(take self, at: Int) -> Int {
+  var minute = at
+  loop {
+    @minutes.push(WorkedMinute { at: minute, tour: @releases.size, after: :on_duty })
+    if @tour(@releases.size).size > tour_limit or in_month_of(@minutes, minute).size > month_limit {
+      return minute - at
+    }
+
+    minute += 1
+  }
+}
+
 fn Person.hours(take self, at: Int) -> List<Text> {
   @pass_time(at)
   tour = @tour(@releases.size)
@@ -165,7 +178,7 @@ fn Person.hours(take self, at: Int) -> List<Text> {
   }
 
   [
-    "{@id} has {length(min(tour_left, month_left))} left at {stamp(at)}, and is {status}",
+    "{@id} has {length(@time_left(at))} left at {stamp(at)}, and is {status}",
     "on duty limbo left",
     "{label} {duty(tour)} {limbo(tour)} {length(tour_left)}",
     "{month_name(at)} {duty(month)} {limbo(month)} {length(month_left)}",
@@ -294,6 +307,14 @@ test "the model agrees about a crew that passes each limit, in two months" with 
 
   expect people[0].releases.map(release => release.rest) == [40, 60, 70]
   expect people[1].releases.map(release => release.rest) == [30, 30, 40]
+}
+
+// ANN's unused time in January runs out just before midnight, at midnight or just after.
+test "the model agrees about the time left at the end of a month" with scenarios {
+  events: List<(Verb, Gap)> = [(:on_duty, 0), (:off_duty, 89), (:on_duty, each(89, 90, 91))]
+  _ = compare_with_model(events.map(((verb, gap)) => {
+    Step { crew: :ann, choice: :any_verb(verb), gap, force: false }
+  }))
 }
 
 data Move { choice: u8, is_a_minute_later: Bool }

@@ -1,7 +1,7 @@
 // The answers to a clerk's questions about one crew member.
 import unicode
 import hours/calendar { Time, format_minutes, format_time, month_of, months_between }
-import hours/remaining { remaining }
+import hours/remaining { remaining, time_left }
 import hours/rest { Limits, next_call, required_rest, rest_end }
 import hours/timesheets { Timesheet }
 import hours/tours { Tour, month_totals }
@@ -47,7 +47,7 @@ internal fn hours_report(limits: Limits, member: Member, sheet: Timesheet, at: T
     row(["{month.name}"], [totals.on_duty, totals.limbo, left.month]),
   ]
 
-  summary = "{member} has {format_minutes(left.least())} left at {format_time(at)}"
+  summary = "{member} has {format_minutes(time_left(limits, sheet, at))} left at {format_time(at)}"
   "{summary}, and is {status(limits, sheet, at)}\n"
     + unicode.format_table(rows, [:left, :right, :right, :right])
 }

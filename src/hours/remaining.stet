@@ -1,7 +1,7 @@
 // How much time a crew member has left before a limit is passed.
 pub module
 
-import ./calendar { Time, month_of }
+import ./calendar { Time, last_time, month_of }
 import ./rest { Limits }
 import ./timesheets { Timesheet }
 import ./tours { minutes_in, month_totals }
@@ -27,4 +27,30 @@ pub fn remaining(limits: Limits, sheet: Timesheet, at: Time) -> Remaining {
   in_tour = sheet.tour_at(at)?.combined() else 0
   in_month = month_totals(sheet.tours_until(at), month_of(at)).combined()
   Remaining { tour: max(limits.tour - in_tour, 0), month: max(limits.month - in_month, 0) }
+}
+
+// Whether someone who goes on from `at` is past a limit once they have worked `minute` too.
+spec fn passes_limit(limits: Limits, sheet: Timesheet, at: Time, minute: Time) -> Bool {
+  start = if sheet.open is some(open) { open.so_far.start } else { at }
+  month = month_of(minute)
+  minute + 1 - start > limits.tour
+    or minutes_in(sheet.finished, month) + minute + 1 - max(start, month.start) > limits.month
+}
+
+// Returns the longest that the crew member could go on from `at` without passing a limit. For
+// someone who is off duty, that's a tour that starts then.
+pub fn time_left(limits: Limits, sheet: Timesheet, at: Time) -> Int {
+  require sheet.has_nothing_after(at)
+
+  claim 0 <= result <= remaining(limits, sheet, at).tour
+
+  // Working all the time that's said to be left passes no limit.
+  claim every minute: Time {
+    if at <= minute < at + result { not passes_limit(limits, sheet, at, minute) }
+  }
+
+  // One more minute would pass one.
+  claim if at + result <= last_time { passes_limit(limits, sheet, at, at + result) }
+
+  remaining(limits, sheet, at).least()
 }

@@ -1,4 +1,6 @@
 import ./helpers { at, hour, sheet_of }
+import ./rest { required_rest }
+import ./timesheets { Event }
 
 const limits = Limits { tour: 12 * hour, month: 20 * hour, base_rest: 10 * hour }
 
@@ -18,4 +20,40 @@ test "the month can leave less than a tour, until the next one begins" {
 test "an open tour counts toward a new month from midnight" {
   sheet = sheet_of([(:on_duty, "01-31T20:00")])
   expect remaining(limits, sheet, at("02-01T01:00")) == Remaining { tour: 420, month: 1140 }
+}
+
+type Span = Int where 0 <= it <= 100
+
+// Whether releasing the member at this time would lengthen their rest.
+fn is_over_at(chosen: Limits, take sheet: Timesheet, release: Time) -> Bool {
+  sheet.record(Event { kind: :off_duty, at: release })
+  required_rest(chosen, sheet, sheet.finished.size - 1) > chosen.base_rest
+}
+
+// The rules for rest are the judge here. A unit of a day lets a tour run through whole months.
+test "working the time left lengthens no rest, and one more minute does" (
+  tour: Span,
+  month: Span,
+  worked: Span,
+  before_midnight: Span,
+  so_far: Span,
+) {
+  unit = each(1, 24 * hour)
+  chosen = Limits { tour: tour * unit, month: month * unit, base_rest: 10 * hour }
+  start = at("02-01T00:00") - before_midnight * unit
+  var sheet = Timesheet.new()
+  sheet.record(Event { kind: :on_duty, at: start - worked * unit })
+  sheet.record(Event { kind: :off_duty, at: start })
+  left_off_duty = time_left(chosen, sheet, start)
+  sheet.record(Event { kind: :on_duty, at: start })
+  expect time_left(chosen, sheet, start) == left_off_duty
+
+  now = start + each(0, so_far) * unit
+  left = time_left(chosen, sheet, now)
+  if is_over_at(chosen, sheet, now) {
+    if month_of(now) == month_of(start) { expect left == 0 }
+  } else {
+    expect not is_over_at(chosen, sheet, now + left)
+    expect is_over_at(chosen, sheet, now + left + 1)
+  }
 }
