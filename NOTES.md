@@ -19,9 +19,6 @@
 8. **Does a rest start again when it's interrupted?** Here a tour that was forced during a rest
    neither cancels nor restarts it, and the next call is when the later rest ends. So the member may
    never get the longer rest in one piece.
-9. **How much time is left when the month is about to end?** Here it's the smaller of the tour's and
-   the month's. With 30 minutes of the month's limit unused at 23:50 on its last day, `hours` says
-   0h30m, though a whole tour would pass no limit.
 10. **Do clerks have their own accounts?** The journal's files belong to the account that ran `init`,
     and no other can read them. Clerks have to share it, or be given access to the folder's files.
 
@@ -32,6 +29,7 @@
 4. Nobody's rest is shorter than the base rest, and it grows by exactly the excess over the limit.
 5. Nobody is said to be callable while on a tour, or before every rest that they're owed has ended.
 6. Replaying the journal gives the same totals and the same next-call times.
+7. Working all the time that's said to be left passes no limit, and one more minute would pass one.
 
 ## Other rules
 - A tour goes: on duty, then perhaps a tie-up and any number of rides, then off duty. A ride needs a
@@ -42,6 +40,10 @@
 - A tour that crosses into a new month is split at midnight, and an excess in either month counts.
 - An ID is ASCII letters, digits, `-`, `_` and `.`, in either case. A question about an unknown ID is
   refused.
+- The time left, in the first line of `hours`, is the longest that the member could go on without
+  passing the tour limit, or the limit of any month that those minutes fall in. Off duty, it's for a
+  tour that starts then. Reaching a limit doesn't pass it, so unused time that lasts until midnight
+  goes on into the next month. The table below that line shows what's unused under each limit.
 - `hours` can't ask about a time before the member's latest event.
 - Times run from 1970 to 9999.
 - A damaged record stops every command, and so does a journal with fewer records than the file

@@ -5,6 +5,8 @@ import time
 
 const minutes_per_day = 24 * 60
 
+pub const longest_month = 31 * minutes_per_day
+
 // This is 9999-12-31T23:59Z, the last time that has a four-digit year.
 pub const last_time = 2_932_897 * minutes_per_day - 1
 

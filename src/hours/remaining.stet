@@ -1,15 +1,13 @@
 // How much time a crew member has left before a limit is passed.
 pub module
 
-import ./calendar { Time, last_time, month_of }
+import ./calendar { Time, last_time, longest_month, month_of, months_between }
 import ./rest { Limits }
 import ./timesheets { Timesheet }
 import ./tours { minutes_in, month_totals }
 
 // The minutes that are left under each limit. Someone who is off duty has a whole tour left.
 pub data Remaining { tour: Int, month: Int }
-
-pub fn Remaining.least(self) -> Int { min(@tour, @month) }
 
 pub fn remaining(limits: Limits, sheet: Timesheet, at: Time) -> Remaining {
   require sheet.has_nothing_after(at)
@@ -18,11 +16,6 @@ pub fn remaining(limits: Limits, sheet: Timesheet, at: Time) -> Remaining {
   spec month_used = minutes_in(sheet.tours_until(at), month_of(at))
   claim result.tour == max(limits.tour - tour_used, 0)
   claim result.month == max(limits.month - month_used, 0)
-
-  // Using all the time that's said to be left takes nobody past a limit.
-  claim if result.least() > 0 {
-    tour_used + result.least() <= limits.tour and month_used + result.least() <= limits.month
-  }
 
   in_tour = sheet.tour_at(at)?.combined() else 0
   in_month = month_totals(sheet.tours_until(at), month_of(at)).combined()
@@ -52,5 +45,16 @@ pub fn time_left(limits: Limits, sheet: Timesheet, at: Time) -> Int {
   // One more minute would pass one.
   claim if at + result <= last_time { passes_limit(limits, sheet, at, at + result) }
 
-  remaining(limits, sheet, at).least()
+  tour_left = remaining(limits, sheet, at).tour
+  tours = sheet.tours_until(at)
+  for month in months_between(at, min(at + tour_left, last_time)) {
+    unused = max(limits.month - month_totals(tours, month).combined(), 0)
+    runs_out = max(at, month.start) + unused
+    if runs_out < month.end { return min(tour_left, runs_out - at) }
+  }
+
+  // The calendar ends with a December, so only a tour that outlasts it can run out in the January
+  // after. If it lasts through that month, it lasts through any.
+  if limits.month >= longest_month { return tour_left }
+  min(tour_left, last_time + 1 + limits.month - at)
 }

@@ -11,10 +11,30 @@ test "the time left runs down during duty and limbo alike, and stops at nothing"
   expect remaining(limits, sheet, at("01-05T12:00")) == Remaining { tour: 0, month: 0 }
 }
 
-test "the month can leave less than a tour, until the next one begins" {
+test "the month can leave less than a tour, unless its unused time lasts until midnight" {
   sheet = sheet_of([(:on_duty, "01-04T06:00"), (:off_duty, "01-04T17:00")])
-  expect remaining(limits, sheet, at("01-31T23:59")).least() == 9 * hour
-  expect remaining(limits, sheet, at("02-01T00:00")).least() == 12 * hour
+  expect time_left(limits, sheet, at("01-31T14:59")) == 9 * hour
+  expect time_left(limits, sheet, at(each("01-31T15:00", "01-31T23:59", "02-01T00:00")))
+    == 12 * hour
+}
+
+test "someone who has used up the month has no time left until the next one begins" {
+  sheet = sheet_of([(:on_duty, "01-04T00:00"), (:off_duty, each("01-04T20:00", "01-04T20:01"))])
+  expect time_left(limits, sheet, at("01-31T23:59")) == 0
+  expect time_left(limits, sheet, at("02-01T00:00")) == 12 * hour
+}
+
+test "the next month's limit counts too, even after the year 9999" {
+  last_hour = each(at("12-31T23:00"), last_time + 1 - hour)
+  for (month, left) in [
+    (5 * hour, 6 * hour),
+    (743 * hour, 744 * hour),
+    (744 * hour, 9000 * hour),  // No month is long enough to pass this limit.
+  ] {
+    expect time_left(Limits { ..limits, tour: 9000 * hour, month }, sheet_of([]), last_hour) == left
+  }
+
+  expect time_left(limits, sheet_of([]), last_hour) == 12 * hour
 }
 
 test "an open tour counts toward a new month from midnight" {
