@@ -1,26 +1,10 @@
 # Notes
 
 ## Open questions
-1. **What are the limits?** The spec gives no numbers. A new ledger uses those of the US law for
-   train crews (12 hours a tour, 276 a month, 10 of base rest) unless `init` is given others.
-2. **Is waiting after a tie-up duty or limbo?** The two have to add up to the whole tour, so it must
-   be one of them. Here it's limbo, and is shown apart from riding. Rest is the same either way.
-3. **What if a tour passes both limits?** The rest grows by the larger excess and not by their sum,
-   which would count the same minutes twice.
-4. **What is the monthly excess of a later tour in the same month?** All that the month is over by
-   at that release, even the part that has already lengthened an earlier rest.
-5. **Whose month?** The calendar month in UTC, so that no machine's time zone can change a replay.
-6. **How is a mistake corrected?** The spec has no way, so there's none. An event that looks like a
-   mistake, because it's in the future, starts a tour during required rest or may be a repeat, needs
-   `--force`. A time that's too early isn't questioned: a tour started in 2026 for 2027 leaves a rest
-   of a year, for good. A command that voids an event, or `--force` for a very long tour, would help.
-7. **Should members be enrolled first?** A first `on-duty` adds the member, so `on-duty anne` puts a
-   new person on duty while ANN is resting. A roster would refuse that.
-8. **Does a rest start again when it's interrupted?** Here a tour that was forced during a rest
-   neither cancels nor restarts it, and the next call is when the later rest ends. So the member may
-   never get the longer rest in one piece.
-10. **Do clerks have their own accounts?** The journal's files belong to the account that ran `init`,
-    and no other can read them. Clerks have to share it, or be given access to the folder's files.
+- **How is a mistake corrected?** The spec has no way, so there's none. An event that looks like a
+  mistake needs `--force`, but an `on-duty` that's too early is only questioned at the next event. A
+  tour started in 2026 for 2027 can then only be ended in 2026, or forced, which leaves a rest of a
+  year for good. A mistyped ID stays in the ledger too. A command that voids an event would help.
 
 ## Rules that must always hold
 1. An event that was acknowledged is never lost, whenever the program or the power fails.
@@ -30,14 +14,28 @@
 5. Nobody is said to be callable while on a tour, or before every rest that they're owed has ended.
 6. Replaying the journal gives the same totals and the same next-call times.
 7. Working all the time that's said to be left passes no limit, and one more minute would pass one.
+8. No event takes a tour more than 12 hours past the tour limit without `--force`.
 
 ## Other rules
+- A new ledger has the limits of the US law for train crews (12 hours a tour, 276 a month, 10 of base
+  rest) unless `init` is given others.
 - A tour goes: on duty, then perhaps a tie-up and any number of rides, then off duty. A ride needs a
   tie-up before it and has to end before the release. Nobody goes back to work after a tie-up.
+- Waiting after a tie-up is limbo, and is shown apart from riding.
 - Events may share a minute. One that's the same as the member's latest is acknowledged again, and
   isn't recorded twice. One that's the same as an earlier event in that minute needs `--force`.
-- A tour is recorded however far it runs past a limit.
-- A tour that crosses into a new month is split at midnight, and an excess in either month counts.
+- A tie-up, transport event or release more than 12 hours past the tour limit needs `--force`, even if
+  an earlier event of that tour was forced. The refusal gives the length of each such member's tour.
+  Once forced, the event counts like any other. Repeating a member's latest event needs no `--force`.
+- If a tour passes both limits, the rest grows by the larger excess, and not by their sum.
+- A tour's monthly excess is all that the month is over by at its release, even the part that has
+  already lengthened an earlier rest.
+- A month is the calendar month in UTC. A tour that crosses into a new one is split at midnight, and
+  an excess in either month counts.
+- A tour that was forced during a rest neither cancels nor restarts it. The next call is when the
+  later rest ends.
+- There's no roster. A first `on-duty` adds the member, and its acknowledgment says that they're new
+  to the ledger. So does a repeat of it.
 - An ID is ASCII letters, digits, `-`, `_` and `.`, in either case. A question about an unknown ID is
   refused.
 - The time left, in the first line of `hours`, is the longest that the member could go on without
