@@ -23,8 +23,13 @@ fn refusal(message: Str) -> CommandResult {
 
 test "a tour that ends in limbo past the limit" with scenarios {
   with_ledger(() => {
-    expect output_of("on-duty ann Bob ANN --at 2020-01-04T00:00-06:00")
-      == "ANN went on duty at 2020-01-04T06:00Z\nBOB went on duty at 2020-01-04T06:00Z\n"
+    expect output_of("on-duty ann Bob ANN --at 2020-01-04T00:00-06:00") == """
+      ANN went on duty at 2020-01-04T06:00Z
+        ANN is new to the ledger
+      BOB went on duty at 2020-01-04T06:00Z
+        BOB is new to the ledger
+
+      """
     expect output_of("tie-up ann --at 2020-01-04T17:30Z") == "ANN tied up at 2020-01-04T17:30Z\n"
     expect output_of("transport-start ann --at 2020-01-04T18:10Z")
       == "ANN started transport at 2020-01-04T18:10Z\n"
@@ -54,6 +59,26 @@ test "a repeated command is acknowledged again" with scenarios {
     _ = output_of("on-duty ann --at 2020-01-04T06:00Z")
     release = "off-duty ann --at 2020-01-04T08:00Z"
     expect output_of(release) == output_of(release)
+  })
+}
+
+test "a member's first event says that they're new, and so does its repeat" with scenarios {
+  with_ledger(() => {
+    _ = output_of("on-duty ann --at 2026-12-30T06:00Z")
+    _ = output_of("off-duty ann --at 2026-12-30T16:00Z")
+    for _ in 0..2 {
+      expect output_of("on-duty anne ann --at 2026-12-31T20:00Z") == """
+        ANNE went on duty at 2026-12-31T20:00Z
+          ANNE is new to the ledger
+        ANN went on duty at 2026-12-31T20:00Z
+
+        """
+    }
+
+    // A second tour isn't a first event, even in the same minute.
+    _ = output_of("off-duty anne --at 2026-12-31T20:00Z")
+    expect output_of("on-duty anne --at 2026-12-31T20:00Z --force")
+      == "ANNE went on duty at 2026-12-31T20:00Z\n"
   })
 }
 
@@ -273,7 +298,8 @@ test "an event in the future needs --force" with scenarios {
 
 test "a time defaults to the clock's minute, and the next minute is in the future" with scenarios {
   with_ledger(() => {
-    expect output_of("on-duty ann") == "ANN went on duty at 2027-03-01T09:00Z\n"
+    expect output_of("on-duty ann")
+      == "ANN went on duty at 2027-03-01T09:00Z\n  ANN is new to the ledger\n"
     expect run_command("tie-up ann --at 2027-03-01T09:01Z") == refusal(
       "that time is in the future, since it's now 2027-03-01T09:00Z (use --force to record it anyway)"
     )

@@ -134,6 +134,7 @@ fn Person.record(edit self, verb: Verb, at: Int) {
 
 fn Person.acknowledgment(self, at: Int) -> Text {
   event = "{@id} {@last_verb.done} at {stamp(at)}\n"
+  if @events.size == 1 { return "{event}  {@id} is new to the ledger\n" }
   if @last_verb is not :off_duty { return event }
 
   tour = @tour(@releases.size - 1)

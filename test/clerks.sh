@@ -9,7 +9,9 @@ for minute in 0 1 2 3 4 5 6 7; do
   "$PROGRAM" on-duty shared --at "2020-01-04T06:0${minute}Z" > "race.$minute" 2> /dev/null &
 done
 wait
-test "$(cat race.* | wc -l)" -eq 1
+test "$(cat race.* | wc -l)" -eq 2
+grep -F 'SHARED went on duty' race.*
+grep -F '  SHARED is new to the ledger' race.*
 
 # Gives the command a few milliseconds, and repeats it if it wasn't acknowledged by then.
 record() {
