@@ -284,6 +284,78 @@ test "the clerk is told everything that --force would override" with scenarios {
   })
 }
 
+test "a tour more than 12 hours past the limit needs --force at each event" with scenarios {
+  with_ledger(() => {
+    _ = output_of("on-duty ann --at 2020-01-04T06:00Z")
+    for verb in ["tie-up", "transport-start", "transport-end", "off-duty"] {
+      command = "{verb} ann --at 2020-01-05T06:01Z"
+      expect run_command(command)
+        == refusal("ANN's tour would be 24h01m long (use --force to record it anyway)")
+      forced = output_of("{command} --force")
+      expect output_of(command) == forced
+    }
+
+    expect output_of("next-call ann") == "ANN may next be called at 2020-01-06T04:02Z\n"
+  })
+}
+
+test "each long tour is listed with the other doubts, and stops the whole crew" with scenarios {
+  with_ledger(() => {
+    _ = output_of("on-duty ann --at 2026-03-01T09:05Z")
+    _ = output_of("on-duty bob --at 2027-02-26T21:05Z")
+    _ = output_of("on-duty cy --at 2027-02-28T09:05Z")
+    expect run_command("off-duty ann cy bob --at 2027-03-01T09:05Z") == refusal(
+      "that time is in the future, since it's now 2027-03-01T09:00Z; "
+        + "ANN's tour would be 8760h00m long; BOB's tour would be 60h00m long "
+        + "(use --force to record it anyway)"
+    )
+
+    expect run_command("off-duty cy bob")
+      == refusal("BOB's tour would be 59h55m long (use --force to record it anyway)")
+    expect output_of("next-call cy") == "CY is on a tour, and can't be called\n"
+  })
+}
+
+test "a new year's eve with a low monthly limit, a mistyped ID and a late release" with scenarios {
+  with_machine(() => {
+    started = run_command("init --month-limit 14h")
+    expect started.exit_code == 0
+    expect started.stdout
+      == "The ledger is ready, with tour limit 12h00m, month limit 14h00m, base rest 10h00m\n"
+    expect output_of("on-duty ann --at 2026-12-30T06:00Z")
+      == "ANN went on duty at 2026-12-30T06:00Z\n  ANN is new to the ledger\n"
+    expect output_of("off-duty ann --at 2026-12-30T16:00Z") == """
+      ANN went off duty at 2026-12-30T16:00Z
+        on duty 10h00m, limbo 0h00m, rest 10h00m, next call 2026-12-31T02:00Z
+
+      """
+
+    for (time, left) in [("19:59", "4h00m"), ("20:00", "12h00m")] {
+      expect output_of("hours ann --at 2026-12-31T{time}Z") == """
+        ANN has {left} left at 2026-12-31T{time}Z, and is rested
+                   on duty  limbo    left
+        next tour    0h00m  0h00m  12h00m
+        2026-12     10h00m  0h00m   4h00m
+
+        """
+    }
+
+    expect output_of("on-duty ann anne --at 2026-12-31T20:00Z") == """
+      ANN went on duty at 2026-12-31T20:00Z
+      ANNE went on duty at 2026-12-31T20:00Z
+        ANNE is new to the ledger
+
+      """
+    expect run_command("off-duty ann --at 2027-01-01T20:01Z")
+      == refusal("ANN's tour would be 24h01m long (use --force to record it anyway)")
+    expect output_of("off-duty ann --at 2027-01-01T20:00Z") == """
+      ANN went off duty at 2027-01-01T20:00Z
+        on duty 24h00m, limbo 0h00m, rest 22h00m, next call 2027-01-02T18:00Z
+
+      """
+  })
+}
+
 test "an event in the future needs --force" with scenarios {
   with_ledger(() => {
     _ = output_of("on-duty ann")

@@ -99,6 +99,10 @@ fn Person.warnings(self, verb: Verb, at: Int) -> List<Text> {
     warnings.push("{@id} is resting until {stamp(@callable_at)}")
   }
 
+  if verb is not :on_duty and at > @started_at + tour_limit + 12 * 60 {
+    warnings.push("{@id}'s tour would be {length(at - @started_at)} long")
+  }
+
   warnings
 }
 
@@ -210,11 +214,11 @@ fn Person.history(self) -> List<Text> {
   lines
 }
 
-fn take_step(edit people: [Person], step: Step) {
+fn take_step(edit people: [Person], step: Step, stretch: Int) {
   members = step.crew.members()
   lead = people[members[0]]
   allowed = lead.allowed()
-  later = (members.filter_map(member => people[member].last_at).max() else 0) + step.gap
+  later = (members.filter_map(member => people[member].last_at).max() else 0) + step.gap * stretch
   (verb, at) = match step.choice {
     :allowed(index) | :also_allowed(index) => (allowed[Int(index) % allowed.size], later)
     :any_verb(chosen) => (chosen, later)
@@ -265,13 +269,14 @@ fn check_answers(person: Person) {
 }
 
 // Runs the steps with a power cut after each, and then asks about both people, named or not.
-fn compare_with_model(steps: [Step]) -> List<Person> {
+// Each gap is multiplied by `stretch`.
+fn compare_with_model(steps: [Step], stretch: Int = 1) -> List<Person> {
   var people: List<Person> = [Person { id: "ANN" }, Person { id: "BOB" }]
   scenarios.run(main.main, autostart: false, () => {
     limits = "--tour-limit {length(tour_limit)} --month-limit {length(month_limit)}"
     expect run_command("init {limits} --base-rest {length(base_rest)}").exit_code == 0
     for step in steps {
-      take_step(edit people, step)
+      take_step(edit people, step, stretch)
       scenarios.power_loss()
       for person in people { check_answers(person) }
     }
@@ -284,6 +289,12 @@ test "every answer matches the model, though the power fails after each command"
     with scenarios {
   set_time_limit(120s)
   _ = compare_with_model(steps)
+}
+
+// A gap of 90 is now exactly the longest tour that needs no --force.
+test "the model agrees about tours that run far past the limit" (steps: [Step; 10]) with scenarios {
+  set_time_limit(120s)
+  _ = compare_with_model(steps, stretch: 9)
 }
 
 // Generated steps needn't get this far, so here's a run that's sure to.

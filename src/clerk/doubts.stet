@@ -1,15 +1,19 @@
 // Events that the ledger can hold, but that are more likely a slip than the truth. Nothing in the
 // journal can be taken back, so a clerk has to confirm these with --force.
-import hours/calendar { Time, format_time }
+import hours/calendar { Time, format_minutes, format_time }
 import hours/rest { next_call, rest_end }
 import store/ledgers { Entry, Ledger }
 import store/members { Member }
 import ./wording { describe_call }
 
+// How far a tour may run past the tour limit, in minutes, before it's doubted.
+const max_overrun = 12 * 60
+
 internal type Doubt =
   | in_future(now: Time)  // A mistyped year would shut out all of the member's later events.
   | resting(member: Member, until: Int)
   | repeated(member: Member)  // It may be a command given twice, or really have happened twice.
+  | long_tour(member: Member, length: Int)  // The event may be typed late, or with a wrong date.
 
 // Lists every doubt, since --force overrides them all at once.
 internal fn find_doubts(ledger: Ledger, entry: Entry, now: Time) -> List<Doubt> {
@@ -43,6 +47,14 @@ internal fn find_doubts(ledger: Ledger, entry: Entry, now: Time) -> List<Doubt> 
     }
   }
 
+  // So is everyone whose tour would be more than 12 hours past the limit, with its whole length.
+  claim every member in entry.crew {
+    if ledger.sheets.get(member) is some(sheet) and sheet.open is some(open) {
+      spec length = entry.event.at - open.so_far.start
+      length - ledger.limits.tour <= 12 * 60 or result.has(:long_tour(member, length))
+    }
+  }
+
   // Nobody is held back for a reason that doesn't apply.
   claim every doubt in result {
     match doubt {
@@ -55,6 +67,11 @@ internal fn find_doubts(ledger: Ledger, entry: Entry, now: Time) -> List<Doubt> 
       :repeated(member) => entry.crew.has(member)
         and ledger.sheets.get(member) is some(sheet)
         and sheet.has_in_latest_minute(entry.event)
+      :long_tour(member, length) => entry.crew.has(member)
+        and length - ledger.limits.tour > 12 * 60
+        and ledger.sheets.get(member) is some(sheet)
+        and sheet.open is some(open)
+        and length == entry.event.at - open.so_far.start
     }
   }
 
@@ -68,6 +85,11 @@ internal fn find_doubts(ledger: Ledger, entry: Entry, now: Time) -> List<Doubt> 
         and entry.event.at < call {
       doubts.push(:resting(member, call))
     }
+
+    if sheet.open is some(open) {
+      length = entry.event.at - open.so_far.start
+      if length > ledger.limits.tour + max_overrun { doubts.push(:long_tour(member, length)) }
+    }
   }
 
   doubts
@@ -78,6 +100,7 @@ fn Doubt.describe(self) -> Text {
     :in_future(now) => "that time is in the future, since it's now {format_time(now)}"
     :resting(member, until) => "{member} is resting until {describe_call(until)}"
     :repeated(member) => "{member} already has this event, earlier in the same minute"
+    :long_tour(member, length) => "{member}'s tour would be {format_minutes(length)} long"
   }
 }
 

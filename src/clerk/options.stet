@@ -33,7 +33,7 @@ pub data LimitOptions {
 
 pub data EventOptions {
   at: GivenTime?,  // when it happened, such as 2027-01-07T06:30-06:00 (default: now)
-  force: Bool,     // record it even if it's in the future, cuts a rest short or looks like a repeat
+  force: Bool,     // allow a future time, a rest cut short, a likely repeat or a very long tour
 }
 
 pub data HoursOptions {
