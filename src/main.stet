@@ -20,6 +20,9 @@ claim before wording.acknowledgment(_, _, _) { journal.record returned _ }
 claim never uses Ledger.apply except [journal.replay, journal.commit]
 claim never uses wal.BlockingLog.append except [journal.create, journal.commit]
 
+// Every event comes through the function that asks for --force.
+claim never uses journal.commit except [commands.record]
+
 // The journal is only ever added to. A checkpoint or a removal would break this.
 claim never uses files except [
   files.read,

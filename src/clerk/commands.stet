@@ -80,6 +80,15 @@ fn record(folder: Path, crew: [Member], kind: Kind, given: EventOptions) -> Text
     }
   }
 
+  // Without --force, nothing is written that takes a tour more than 12 hours past the limit.
+  claim before journal.commit(_, current, added) {
+    given.force or every member in added.crew {
+      if current.sheets.get(member) is some(sheet) and sheet.open is some(open) {
+        added.event.at - open.so_far.start <= current.limits.tour + 12 * 60
+      }
+    }
+  }
+
   entry = Entry { crew: Set.of(crew), event: Event { kind, at: given.at?.time else now() } }
   ledger = journal.record(folder, entry, (before, unrecorded) => {
     if given.force { return }
