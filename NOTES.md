@@ -1,20 +1,21 @@
 # Notes
 
 ## Open questions
-- **How is a mistake corrected?** The spec has no way, so there's none. An event that looks like a
-  mistake needs `--force`, but an `on-duty` that's too early is only questioned at the next event. A
-  tour started in 2026 for 2027 can then only be ended in 2026, or forced, which leaves a rest of a
-  year for good. A mistyped ID stays in the ledger too. A command that voids an event would help.
+None.
 
 ## Rules that must always hold
-1. An event that was acknowledged is never lost, whenever the program or the power fails.
+1. An event that was acknowledged is never lost, whenever the program or the power fails. It still
+   counts, or is shown as removed by a correction.
 2. A crew member's events are in time order, and nobody is on two tours at once.
 3. Every minute from going on duty to release is counted once, as either duty or limbo.
 4. Nobody's rest is shorter than the base rest, and it grows by exactly the excess over the limit.
 5. Nobody is said to be callable while on a tour, or before every rest that they're owed has ended.
 6. Replaying the journal gives the same totals and the same next-call times.
 7. Working all the time that's said to be left passes no limit, and one more minute would pass one.
-8. No event takes a tour more than 12 hours past the tour limit without `--force`.
+8. No event or correction takes a tour more than 12 hours past the tour limit without `--force`.
+9. After any corrections, a member's hours, history, rests and next call are exactly what they'd be if
+   only the events that count now had been recorded. Nobody else's are changed.
+10. After a crash, a correction is there whole or not at all, and an acknowledged one is always there.
 
 ## Other rules
 - A new ledger has the limits of the US law for train crews (12 hours a tour, 276 a month, 10 of base
@@ -44,6 +45,25 @@
   goes on into the next month. The table below that line shows what's unused under each limit.
 - `hours` can't ask about a time before the member's latest event.
 - Times run from 1970 to 9999.
+- A correction's removals and additions are one change, for the whole crew or for nobody, and may be
+  of any age. Each member must be in the ledger and have each removed event. Of two alike, the later
+  goes. A minute that only loses events keeps its order.
+- A correction that leaves an event out of its turn is refused, even with `--force`. The refusal names
+  the first such member in the crew, and their first event that doesn't fit.
+- A correction needs `--force` for each event that it leaves in the future, starting a tour during
+  required rest, or more than 12 hours past the tour limit, unless that event was already so by at
+  least as much. That includes later tours. A moved event is a new one, and each of two alike is
+  compared with itself. The refusal lists them all, and gives a tour's length as of that event.
+- A correction with the same events and reason as a member's last is acknowledged again for them,
+  without `--force`, and isn't recorded twice, unless they've had an event since. For the rest of the
+  crew it's a new correction.
+- Naming no event, or one twice, is a wrong command line. That includes both removing and adding it,
+  and writing it with two offsets. So is a reason that's blank or has control characters, which include
+  line separators, marks that change the direction of text, and bytes that aren't UTF-8.
+- Removing a member's last release reopens that tour. Someone who is left with no events is out of the
+  ledger, and is treated as an unknown ID, except that `corrections` still lists theirs.
+- `corrections` goes in the order that they were recorded, each with the clock's time when its command
+  was given. Its removed events come before its added ones, each by time and then in a minute's order.
 - A damaged record stops every command, and so does a journal with fewer records than the file
   `acknowledged` says. Deleting that file accepts the loss. Without it, as in a ledger from an earlier
   build, a lost end goes unnoticed. The next event or `init` writes it again.
