@@ -238,10 +238,25 @@ test "history shows each rest with the monthly excess that there was at its rele
   })
 }
 
+test "events lists a member's events in UTC, in the order that they came" with scenarios {
+  with_ledger(() => {
+    _ = output_of("on-duty ann bob --at 2020-01-04T00:00-06:00")
+    _ = output_of("off-duty ann --at 2020-01-04T07:00Z")
+    _ = output_of("on-duty ann --at 2020-01-04T07:00Z --force")
+    expect output_of("events ann") == """
+      on-duty@2020-01-04T06:00Z
+      off-duty@2020-01-04T07:00Z
+      on-duty@2020-01-04T07:00Z
+
+      """
+    expect output_of("events bob") == "on-duty@2020-01-04T06:00Z\n"
+  })
+}
+
 test "a question about an unknown member or an earlier time is refused" with scenarios {
   with_ledger(() => {
     _ = output_of("on-duty ann --at 2020-01-04T06:00Z")
-    for question in ["hours", "next-call", "history"] {
+    for question in ["hours", "next-call", "history", "events"] {
       expect run_command("{question} anne") == refusal("ANNE isn't in the ledger")
     }
 

@@ -63,6 +63,7 @@ fn dispatch(folder: Path, command: Command) -> Text {
       (limits, sheet) = look_up(folder, member)
       reports.history_report(limits, member, sheet)
     }
+    :events(member) => events(folder, member)
   }
 }
 
@@ -83,7 +84,7 @@ fn record(folder: Path, crew: [Member], kind: Kind, given: EventOptions) -> Text
   // Without --force, nothing is written that takes a tour more than 12 hours past the limit.
   claim before journal.commit(_, current, added) {
     given.force or every member in added.crew {
-      if current.sheets.get(member) is some(sheet) and sheet.open is some(open) {
+      if current.sheet(member) is some(sheet) and sheet.open is some(open) {
         added.event.at - open.so_far.start <= current.limits.tour + 12 * 60
       }
     }
@@ -98,7 +99,7 @@ fn record(folder: Path, crew: [Member], kind: Kind, given: EventOptions) -> Text
 
   var text = ""
   for member in entry.crew {
-    sheet = ledger.sheets.get(member) else panic("an event was just recorded")
+    sheet = ledger.sheet(member) else panic("an event was just recorded")
     text.add(wording.acknowledgment(ledger.limits, member, sheet))
   }
 
@@ -106,10 +107,18 @@ fn record(folder: Path, crew: [Member], kind: Kind, given: EventOptions) -> Text
 }
 
 // An unknown ID is refused. It's probably mistyped, and must not pass for someone who is rested.
+fn unknown(member: Member) -> Failure { :refused(wording.describe_unknown(member)) }
+
 fn look_up(folder: Path, member: Member) -> (Limits, Timesheet) {
   ledger = journal.load(folder)
-  sheet = ledger.sheets.get(member) else fail Failure.refused("{member} isn't in the ledger")
+  sheet = ledger.sheet(member) else fail unknown(member)
   (ledger.limits, sheet)
+}
+
+fn events(folder: Path, member: Member) -> Text {
+  ledger = journal.load(folder)
+  timeline = ledger.timelines.get(member) else fail unknown(member)
+  reports.events_report(timeline.events())
 }
 
 fn hours(folder: Path, member: Member, given: Time?) -> Text {

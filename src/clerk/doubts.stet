@@ -22,7 +22,7 @@ internal fn find_doubts(ledger: Ledger, entry: Entry, now: Time) -> List<Doubt> 
   // Nobody in the crew starts a tour unquestioned before every rest that they're owed has ended.
   claim if result.is_empty() and entry.event.kind is :on_duty {
     every member in entry.crew {
-      if ledger.sheets.get(member) is some(sheet) and sheet.open is none {
+      if ledger.sheet(member) is some(sheet) and sheet.open is none {
         every index in 0..sheet.finished.size {
           entry.event.at >= rest_end(ledger.limits, sheet, index)
         }
@@ -33,7 +33,7 @@ internal fn find_doubts(ledger: Ledger, entry: Entry, now: Time) -> List<Doubt> 
   // Everyone whose rest the event would cut short is named, whatever else is in doubt.
   claim every member in entry.crew {
     if entry.event.kind is :on_duty
-        and ledger.sheets.get(member) is some(sheet)
+        and ledger.sheet(member) is some(sheet)
         and next_call(ledger.limits, sheet) is some(call)
         and entry.event.at < call {
       result.has(:resting(member, call))
@@ -42,14 +42,14 @@ internal fn find_doubts(ledger: Ledger, entry: Entry, now: Time) -> List<Doubt> 
 
   // So is everyone who has the event already.
   claim every member in entry.crew {
-    if ledger.sheets.get(member) is some(sheet) and sheet.has_in_latest_minute(entry.event) {
+    if ledger.sheet(member) is some(sheet) and sheet.has_in_latest_minute(entry.event) {
       result.has(:repeated(member))
     }
   }
 
   // So is everyone whose tour would be more than 12 hours past the limit, with its whole length.
   claim every member in entry.crew {
-    if ledger.sheets.get(member) is some(sheet) and sheet.open is some(open) {
+    if ledger.sheet(member) is some(sheet) and sheet.open is some(open) {
       spec length = entry.event.at - open.so_far.start
       length - ledger.limits.tour <= 12 * 60 or result.has(:long_tour(member, length))
     }
@@ -62,14 +62,14 @@ internal fn find_doubts(ledger: Ledger, entry: Entry, now: Time) -> List<Doubt> 
       :resting(member, until) => entry.event.kind is :on_duty
         and entry.crew.has(member)
         and entry.event.at < until
-        and ledger.sheets.get(member) is some(sheet)
+        and ledger.sheet(member) is some(sheet)
         and next_call(ledger.limits, sheet) == until
       :repeated(member) => entry.crew.has(member)
-        and ledger.sheets.get(member) is some(sheet)
+        and ledger.sheet(member) is some(sheet)
         and sheet.has_in_latest_minute(entry.event)
       :long_tour(member, length) => entry.crew.has(member)
         and length - ledger.limits.tour > 12 * 60
-        and ledger.sheets.get(member) is some(sheet)
+        and ledger.sheet(member) is some(sheet)
         and sheet.open is some(open)
         and length == entry.event.at - open.so_far.start
     }
@@ -78,7 +78,7 @@ internal fn find_doubts(ledger: Ledger, entry: Entry, now: Time) -> List<Doubt> 
   var doubts = List<Doubt>()
   if entry.event.at > now { doubts.push(:in_future(now)) }
   for member in entry.crew {
-    sheet = ledger.sheets.get(member) else continue
+    sheet = ledger.sheet(member) else continue
     if sheet.has_in_latest_minute(entry.event) { doubts.push(:repeated(member)) }
     if entry.event.kind is :on_duty
         and next_call(ledger.limits, sheet) is some(call)

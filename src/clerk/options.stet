@@ -4,6 +4,7 @@ pub module
 import cli
 import hours/calendar { Minutes, Time, format_minutes, format_time, parse_minutes, parse_time }
 import hours/rest { Limits }
+import hours/timesheets { Event, Kind }
 import store/members { Member }
 
 // Records crews' duty and limbo time, and works out their rest.
@@ -22,6 +23,7 @@ pub type Command =
   | hours(member: Member, HoursOptions)        // show how much time a crew member has left
   | next_call(member: Member)                  // show when they may next be called
   | history(member: Member)                    // list their finished tours, and each month's totals
+  | events(member: Member)                     // list their events that count now
 
 pub type Crew = List<Member> where not it.is_empty()
 
@@ -62,6 +64,18 @@ pub GivenTime is FromText {
   misfit = "must be a time with its offset, such as 2027-01-07T12:30Z or 2027-01-07T06:30-06:00"
 
   fn read(text: Str) -> GivenTime? { GivenTime { time: try parse_time(text) } }
+}
+
+table command_name(kind: Kind) -> Str {
+  :on_duty         => "on-duty"
+  :tie_up          => "tie-up"
+  :transport_start => "transport-start"
+  :transport_end   => "transport-end"
+  :off_duty        => "off-duty"
+}
+
+internal fn format_event(event: Event) -> Text {
+  "{command_name(event.kind)}@{format_time(event.at)}"
 }
 
 pub Length is Shown {

@@ -3,9 +3,10 @@ import unicode
 import hours/calendar { Time, format_minutes, format_time, month_of, months_between }
 import hours/remaining { remaining, time_left }
 import hours/rest { Limits, next_call, required_rest, rest_end }
-import hours/timesheets { Timesheet }
+import hours/timesheets { Event, Timesheet }
 import hours/tours { Tour, month_totals }
 import store/members { Member }
+import ./options { format_event }
 import ./wording { describe_activity, describe_call }
 
 internal fn next_call_report(limits: Limits, member: Member, sheet: Timesheet) -> Text {
@@ -75,4 +76,10 @@ internal fn history_report(limits: Limits, member: Member, sheet: Timesheet) -> 
   tour_table = unicode.format_table(tours, [:left, :left, :right, :right, :right, :right])
   month_table = unicode.format_table(months, [:left, :right, :right, :right])
   "{tour_table}\n{month_table}"
+}
+
+internal fn events_report(events: [Event]) -> Text {
+  var text = ""
+  for event in events { text.add("{format_event(event)}\n") }
+  text
 }

@@ -36,6 +36,8 @@ internal fn describe_call(call: Int) -> Text {
   if Time.of(call) is some(at) { format_time(at) } else { "a time after the year 9999" }
 }
 
+internal fn describe_unknown(member: Member) -> Text { "{member} isn't in the ledger" }
+
 internal fn describe_refusal(refused: Refused) -> Text {
   member = refused.member
   match refused.reason {

@@ -70,12 +70,17 @@ spec fn may_come_after(previous: Kind, next: Kind) -> Bool {
   }
 }
 
-// Returns why the event can't be recorded, or none if it can. Events may share a minute.
-pub fn Timesheet.refusal(self, event: Event) -> Refusal? {
-  if @latest is some(latest) and event.at < latest.at { return :out_of_order(latest.at) }
-  open = @open else return if event.kind is :on_duty { none } else { :not_on_duty }
-  if can_follow(open.activity, event.kind) { none } else { :out_of_turn(open.activity) }
+// Returns why the event can't come next, or none if it can. Events may share a minute.
+pub fn refusal_after(previous: Event?, event: Event) -> Refusal? {
+  if previous is some(latest) and event.at < latest.at { return :out_of_order(latest.at) }
+  activity = activity_after(previous?.kind else :off_duty) else {
+    return if event.kind is :on_duty { none } else { :not_on_duty }
+  }
+
+  if can_follow(activity, event.kind) { none } else { :out_of_turn(activity) }
 }
+
+pub fn Timesheet.refusal(self, event: Event) -> Refusal? { refusal_after(@latest, event) }
 
 pub fn Timesheet.record(edit self, event: Event) fails Refusal {
   claim fails == ((old self).refusal(event) is not none)

@@ -13,14 +13,16 @@ fn add(new_entry: Entry) -> Ledger {
 }
 
 // A Ledger has no `==`, since one of its fields is only for proofs.
-fn contents(ledger: Ledger) -> (Limits, Map<Member, Timesheet>) { (ledger.limits, ledger.sheets) }
+fn contents(ledger: Ledger) -> (Limits, Map<Member, Timesheet>) {
+  (ledger.limits, Map.of_pairs(ledger.timelines.map((id, timeline) => (id, timeline.timesheet()))))
+}
 
 test "a replay gives the ledger that was acknowledged" {
   create("data", limits)
   _ = add(entry("ann bob", :on_duty, 100))
   acknowledged = add(entry("ann", :off_duty, 900))
   expect contents(load("data")) == contents(acknowledged)
-  expect acknowledged.sheets.get(member("ann"))?.finished.size == 1
+  expect acknowledged.sheet(member("ann"))?.finished.size == 1
 }
 
 test "an entry that's refused, vetoed or repeated adds nothing" {

@@ -5,7 +5,8 @@ test "each crew member's events are ordered apart from the others'" {
   ledger.apply(entry("ann", :on_duty, 500))
   ledger.apply(entry("bob", :on_duty, 100))
   ledger.apply(entry("ann bob", :off_duty, 600))
-  expect ledger.sheets.map((_, sheet) => sheet.finished[0].on_duty) == [100, 500]
+  expect ledger.timelines.map((_, timeline) => timeline.timesheet().finished[0].on_duty)
+    == [100, 500]
 }
 
 test "an entry that's refused for one member is recorded for none" {
@@ -16,7 +17,7 @@ test "an entry that's refused for one member is recorded for none" {
     ..,
   }
 
-  expect ledger.sheets.keys() == [member("bob")]
+  expect ledger.timelines.keys() == [member("bob")]
 }
 
 test "only the very same event counts as recorded already" {
