@@ -117,7 +117,7 @@ fn look_up(folder: Path, member: Member) -> (Limits, Timesheet) {
 
 fn events(folder: Path, member: Member) -> Text {
   ledger = journal.load(folder)
-  timeline = ledger.timelines.get(member) else fail unknown(member)
+  timeline = ledger.timeline(member) else fail unknown(member)
   reports.events_report(timeline.events())
 }
 

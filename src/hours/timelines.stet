@@ -18,6 +18,8 @@ pub type Misfit =
 
 pub fn Timeline.new() -> Timeline { Timeline { minutes: SortedMap.new() } }
 
+pub fn Timeline.is_empty(self) -> Bool { @minutes.is_empty() }
+
 fn last_event(minute: sorted.Entry<Time, List<Kind>>) -> Event? {
   Event { kind: try minute.value.last(), at: minute.key }
 }

@@ -32,9 +32,11 @@ fn replay(edit ledger: Ledger?, saved: [u8]) -> Bool {
   // No record is skipped: it starts the ledger or adds its entry, or else the replay is refused.
   claim match (bytes.try_decode<Record>(saved), old ledger) {
     (some(:created(limits)), none) =>
-      result and ledger is some(after) and after.limits == limits and after.entries.is_empty()
+      result and ledger is some(after) and after.limits == limits and after.changes.is_empty()
     (some(:entry(entry)), some(before)) => result == before.accepts(entry)
-      and if result { ledger is some(after) and is_extended(before, entry, after) }
+      and if result {
+        ledger is some(after) and is_extended(before, :entry(entry), after)
+      }
     else => not result
   }
 
@@ -63,8 +65,8 @@ fn check_exists(folder: Path) {
   }
 }
 
-// There's a record for the limits, and one for each entry.
-fn record_count(ledger: Ledger) -> Int { 1 + ledger.entry_count }
+// There's a record for the limits, and one for each change.
+fn record_count(ledger: Ledger) -> Int { 1 + ledger.change_count }
 
 fn check_complete(folder: Path, replayed: Ledger?) {
   found = if replayed is some(ledger) { record_count(ledger) } else { 0 }
@@ -150,12 +152,12 @@ pub fn record<E>(folder: Path, entry: Entry, approve: fn(Ledger, Entry) fails E)
       and if part.crew.is_empty() {
         identical(result, before) and commit never called
       } else {
-        is_extended(before, part, result) and commit.calls.size == 1
+        is_extended(before, :entry(part), result) and commit.calls.size == 1
       }
   }
 
   // The tally covers all that's acknowledged, even an entry that an interrupted run left.
-  claim if succeeds { tally.save(record_count: 1 + result.entries.size) returned _ }
+  claim if succeeds { tally.save(record_count: 1 + result.changes.size) returned _ }
 
   check_exists(folder)
   _lock = lock(folder)
@@ -184,7 +186,7 @@ fn commit(edit log: wal.BlockingLog, edit ledger: Ledger, entry: Entry) {
 
   // The log and the ledger each gain this entry, once.
   claim wal.BlockingLog.append.calls.size <= 1
-  claim if succeeds { is_extended(old ledger, entry, ledger) }
+  claim if succeeds { is_extended(old ledger, :entry(entry), ledger) }
 
   ledger.apply(entry)
   log.append(bytes.encode(Record.entry(entry)))

@@ -1,32 +1,50 @@
 // Everything that the journal's records add up to.
 pub module
 
+import hours/calendar { Time }
+import hours/edits { Edits }
 import hours/rest { Limits }
-import hours/timelines { Timeline }
+import hours/timelines { Misfit, Timeline }
 import hours/timesheets { Event, Refusal, Timesheet, refusal_after }
 import ./members { Member }
 
 // One event for a whole crew, which is recorded for all of them or for none.
 pub data Entry { crew: Set<Member>, event: Event }
 
+// Edits to the record of a whole crew, which are made for all of them or for none.
+pub data Correction { crew: Set<Member>, edits: Edits, reason: Text, made_at: Time }
+
+pub type Change = entry(Entry) | correction(Correction)
+
 pub data Refused { member: Member, reason: Refusal }
+pub type CorrectionRefused = unknown(Member) | misfit(Member, Misfit)
 
 pub type Ledger {
   pub readonly limits: Limits,
-  pub readonly timelines: Map<Member, Timeline> = Map(),
-  pub readonly entry_count: Int = 0,
-  pub readonly entries: ProofOnly<List<Entry>> = proof_only([]),  // All that were applied, in order
-}
-  // A timeline has each event that named its member, and depends on nothing else.
-  claim every member: Member {
-    identical(@timelines.get(member), timeline_from(@entries, member))
-  }
-  claim @entry_count == @entries.size
 
-pub spec fn timeline_from(entries: [Entry], member: Member) -> Timeline? {
-  entry = entries.last() else return none
-  before = timeline_from(entries[..entries.size - 1], member)
-  if entry.crew.has(member) { with_event(before, entry.event) } else { before }
+  // Someone whose events were all removed has an empty timeline, and is out of the ledger.
+  pub readonly timelines: Map<Member, Timeline> = Map(),
+  pub readonly corrections: List<Correction> = [],
+
+  // For each member whose latest change is a correction, its index in `corrections`
+  just_corrected: Map<Member, Int> = Map(),
+  pub readonly change_count: Int = 0,
+  pub readonly changes: ProofOnly<List<Change>> = proof_only([]),  // All that were made, in order
+}
+  // A timeline has each change that named its member, and depends on nothing else.
+  claim every member: Member {
+    identical(@timelines.get(member), timeline_from(@changes, member))
+  }
+  claim @change_count == @changes.size
+
+pub spec fn timeline_from(changes: [Change], member: Member) -> Timeline? {
+  change = changes.last() else return none
+  before = timeline_from(changes[..changes.size - 1], member)
+  match change {
+    :entry(entry) if entry.crew.has(member) => with_event(before, entry.event)
+    :correction(correction) if correction.crew.has(member) => with_edits(before, correction.edits)
+    else => before
+  }
 }
 
 // This lets a claim speak of `Timeline.record`, which edits its argument.
@@ -36,14 +54,27 @@ fn with_event(before: Timeline?, event: Event) -> Timeline? {
   timeline
 }
 
+// Returns none if the member isn't in the ledger, or their timeline can't take the edits.
+fn with_edits(before: Timeline?, edits: Edits) -> Timeline? {
+  timeline = try before
+  if timeline.is_empty() { return none }
+  timeline.edited(edits) catch _ { return none }
+}
+
 pub fn Ledger.new(limits: Limits) -> Ledger {
-  claim result.limits == limits and result.entries.is_empty()
+  claim result.limits == limits and result.changes.is_empty()
 
   Ledger { limits }
 }
 
+// Returns none unless the member is in the ledger.
+pub fn Ledger.timeline(self, member: Member) -> read Timeline? {
+  timeline = try @timelines.get(member)
+  if timeline.is_empty() { none } else { timeline }
+}
+
 // Works out a member's timesheet, which takes time for each of their events.
-pub fn Ledger.sheet(self, member: Member) -> Timesheet? { (try @timelines.get(member)).timesheet() }
+pub fn Ledger.sheet(self, member: Member) -> Timesheet? { (try @timeline(member)).timesheet() }
 
 pub fn Ledger.latest(self, member: Member) -> Event? { (try @timelines.get(member)).latest() }
 
@@ -60,16 +91,16 @@ pub spec fn Ledger.accepts(self, entry: Entry) -> Bool {
   every member in entry.crew { refusal_after(@latest(member), entry.event) is none }
 }
 
-// Whether `after` is `before` with this entry added, and nothing else.
-pub spec fn is_extended(before: Ledger, entry: Entry, after: Ledger) -> Bool {
-  after.limits == before.limits and identical(after.entries, before.entries + [entry])
+// Whether `after` is `before` with this change added, and nothing else.
+pub spec fn is_extended(before: Ledger, change: Change, after: Ledger) -> Bool {
+  after.limits == before.limits and identical(after.changes, before.changes + [change])
 }
 
 // New entries and replayed ones both come through here, so they're counted in the same way.
 pub fn Ledger.apply(edit self, entry: Entry) fails Refused {
   claim succeeds == (old self).accepts(entry)
   claim if fails { identical(self, old self) }
-  claim if succeeds { is_extended(old self, entry, self) }
+  claim if succeeds { is_extended(old self, :entry(entry), self) }
   claim if succeeds {
     every member in entry.crew {
       identical(@timelines.get(member), with_event((old @timelines).get(member), entry.event))
@@ -101,10 +132,11 @@ pub fn Ledger.apply(edit self, entry: Entry) fails Refused {
 
     edit timeline = @timelines.get_or_insert(member, Timeline.new())
     timeline.record(entry.event) catch _ { panic("the event was checked for each member") }
+    _ = @just_corrected.swap_remove(member)
   }
 
-  @entry_count += 1
-  @entries = proof_only(@entries + [entry])
+  @change_count += 1
+  @changes = proof_only(@changes + [Change.entry(entry)])
 }
 
 // Leaves out the members whose latest event is this very one, so that a clerk who isn't sure that a
@@ -120,4 +152,42 @@ pub fn Ledger.unrecorded_part(self, entry: Entry) -> Entry {
   var crew = copy entry.crew
   crew.retain(member => @latest(member) != entry.event)
   Entry { crew, event: entry.event }
+}
+
+// Whether every member is in the ledger, with a timeline that can take the edits.
+pub spec fn Ledger.accepts_correction(self, correction: Correction) -> Bool {
+  every member in correction.crew {
+    with_edits(@timelines.get(member), correction.edits) is not none
+  }
+}
+
+// New corrections and replayed ones both come through here. A refusal drops the ledger, so nobody
+// can see a crew that's half corrected.
+pub fn Ledger.corrected(take self, correction: Correction) -> Ledger fails CorrectionRefused {
+  for member in correction.crew {
+    if @timeline(member) is none { fail CorrectionRefused.unknown(member) }
+    timeline = @timelines.swap_remove(member) else panic("the member is in the ledger")
+    @timelines[member] = timeline.edited(correction.edits) catch misfit {
+      fail CorrectionRefused.misfit(member, misfit)
+    }
+
+    @just_corrected[member] = @corrections.size
+  }
+
+  @corrections.push(correction)
+  @change_count += 1
+  @changes = proof_only(@changes + [Change.correction(correction)])
+  self
+}
+
+fn Ledger.is_repeat(self, member: Member, correction: Correction) -> Bool {
+  latest = @corrections[@just_corrected.get(member) else return false]
+  latest.edits == correction.edits and latest.reason == correction.reason
+}
+
+// Leaves out the members whose latest change has these very edits and this reason.
+pub fn Ledger.uncorrected_part(self, correction: Correction) -> Correction {
+  var crew = copy correction.crew
+  crew.retain(member => not @is_repeat(member, correction))
+  Correction { ..correction, crew }
 }
