@@ -16,9 +16,10 @@ import store/tally
 // No event is acknowledged until the store has said that it's on disk.
 claim before wording.acknowledgment(_, _, _) { journal.record returned _ }
 
-// A ledger only changes by a replay or a commit, which the proof of replay covers.
+// A ledger only changes by a replay, a commit or a correction, which the proof of replay covers.
 claim never uses Ledger.apply except [journal.replay, journal.commit]
-claim never uses wal.BlockingLog.append except [journal.create, journal.commit]
+claim never uses Ledger.corrected except [journal.replay, journal.correct]
+claim never uses wal.BlockingLog.append except [journal.create, journal.commit, journal.correct]
 
 // Every event comes through the function that asks for --force.
 claim never uses journal.commit except [commands.record]

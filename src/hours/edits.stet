@@ -1,6 +1,7 @@
 // The events that a correction removes and adds.
 pub module
 
+import bytes { Bytes }
 import ./calendar { Time }
 import ./timesheets { Event, Kind }
 
@@ -18,6 +19,7 @@ pub table rank(kind: Kind) -> Int {
 pub type Edits { pub readonly removed: List<Event>, pub readonly added: List<Event> }
 
 pub Edits is Equal
+pub Edits is Bytes
 
 pub fn Edits.new(removed: [Event], added: [Event]) -> Edits {
   Edits { removed: in_order(removed), added: in_order(added) }

@@ -9,14 +9,14 @@ import error
 import io
 import hours/rest { Limits }
 import server/wal
-import ./ledgers { Entry, Ledger, is_extended }
+import ./ledgers { Correction, Entry, Ledger, is_extended }
 import ./tally
 
 pub const log_name = "journal"
 const log_files: List<Text> = ["{log_name}.0", "{log_name}.1"]
 
 // The limits are the first record, so that a replay doesn't depend on anything outside the journal.
-pub type Record = created(Limits) | entry(Entry)
+pub type Record = created(Limits) | entry(Entry) | correction(Correction)
 
 pub Record is Bytes { is_saved = true }
 
@@ -29,13 +29,17 @@ pub type Problem =
 
 // Returns false if the record can't be read, or isn't one that could have been accepted here.
 fn replay(edit ledger: Ledger?, saved: [u8]) -> Bool {
-  // No record is skipped: it starts the ledger or adds its entry, or else the replay is refused.
+  // No record is skipped: it starts the ledger or makes its change, or else the replay is refused.
   claim match (bytes.try_decode<Record>(saved), old ledger) {
     (some(:created(limits)), none) =>
       result and ledger is some(after) and after.limits == limits and after.changes.is_empty()
     (some(:entry(entry)), some(before)) => result == before.accepts(entry)
       and if result {
         ledger is some(after) and is_extended(before, :entry(entry), after)
+      }
+    (some(:correction(correction)), some(before)) => result == before.accepts_correction(correction)
+      and if result {
+        ledger is some(after) and is_extended(before, :correction(correction), after)
       }
     else => not result
   }
@@ -49,6 +53,10 @@ fn replay(edit ledger: Ledger?, saved: [u8]) -> Bool {
     :entry(entry) => {
       edit current = ledger else return false
       current.apply(entry) catch _ { return false }
+    }
+    :correction(correction) => {
+      current = ledger.take() else return false
+      ledger = current.corrected(correction) catch _ { return false }
     }
   }
 
@@ -190,4 +198,29 @@ fn commit(edit log: wal.BlockingLog, edit ledger: Ledger, entry: Entry) {
 
   ledger.apply(entry)
   log.append(bytes.encode(Record.entry(entry)))
+}
+
+// Returns the ledger with the correction made, once that's safely on disk. `approve` sees the part
+// of it that's new, between the ledgers before and after, and can stop it by failing.
+pub fn correct<E>(
+  folder: Path,
+  correction: Correction,
+  approve: fn(Ledger, Correction, Ledger) fails E,
+) -> Ledger {
+  check_exists(folder)
+  _lock = lock(folder)
+  var replayed: Ledger? = none
+  var log = open_log(folder, edit replayed)
+  var ledger = take replayed else fail Problem.no_ledger
+
+  uncorrected = ledger.uncorrected_part(correction)
+  if not uncorrected.crew.is_empty() {
+    after = ledger.corrected(uncorrected)
+    approve(ledger, uncorrected, after)
+    log.append(bytes.encode(Record.correction(uncorrected)))
+    ledger = after
+  }
+
+  update_tally(folder, ledger)
+  ledger
 }

@@ -1,15 +1,21 @@
 import system { FakeDisk }
-import hours/timesheets { Timesheet }
-import ./helpers { entry, limits, member }
-import ./ledgers { Refused }
+import hours/timesheets { Event, Timesheet }
+import ./helpers { correction, entry, limits, member }
+import ./ledgers { CorrectionRefused, Refused }
 import ./members { Member }
 
 with Fs, Disk, FileInfo, FileControl = FakeDisk.new()
 
 data Vetoed {}
 
+const start = Event { kind: :on_duty, at: 100 }
+
 fn add(new_entry: Entry) -> Ledger {
   record("data", new_entry, (_, _) => {})
+}
+
+fn make(given: Correction) -> Ledger {
+  correct("data", given, (_, _, _) => {})
 }
 
 // A Ledger has no `==`, since one of its fields is only for proofs.
@@ -34,6 +40,27 @@ test "an entry that's refused, vetoed or repeated adds nothing" {
   expect contents(load("data")) == before
 }
 
+test "a replay gives the corrected ledger, with the events that came after" {
+  create("data", limits)
+  _ = add(entry("ann bob", :on_duty, 100))
+  moved = correction("ann", [start], [Event { ..start, at: 40 }])
+  expect contents(make(moved)) == contents(load("data"))
+  expect contents(add(entry("ann bob", :off_duty, 900))) == contents(load("data"))
+  expect load("data").sheet(member("ann"))?.finished[0].on_duty == 860
+  expect load("data").corrections == [moved]
+}
+
+test "a correction that's refused, vetoed or repeated adds nothing" {
+  create("data", limits)
+  _ = add(entry("ann bob", :on_duty, 100))
+  before = contents(make(correction("ann", [start])))
+  expect make(correction("bob cy", [start])) fails CorrectionRefused.unknown(_)
+  expect correct("data", correction("bob", [start]), (_, _, _) => fail Vetoed {}) fails Vetoed {}
+  expect contents(make(correction("ann", [start]))) == before
+  expect contents(load("data")) == before
+  expect load("data").corrections.size == 1
+}
+
 test "a ledger keeps its first limits" {
   create("data", limits)
   create("data", limits)
@@ -50,14 +77,20 @@ test "only create starts a ledger" {
 test "a journal that breaks the rules is reported as damaged" {
   created = bytes.encode(Record.created(limits))
   on_duty = bytes.encode(Record.entry(entry("ann", :on_duty, 100)))
+  removal = bytes.encode(Record.correction(correction("ann", [start])))
+  stray_release = Record.correction(correction("ann", [], [Event { kind: :off_duty, at: 99 }]))
   histories: List<List<List<u8>>> = [
     [on_duty],
     [created, created],
     [created, on_duty, on_duty],
     [created, copy "nonsense".bytes],
+    [removal],
+    [created, removal],
+    [created, on_duty, removal, removal],
+    [created, on_duty, bytes.encode(stray_release)],
   ]
   var log = wal.open_blocking("data", log_name, _ => true)
-  for saved in histories[each(0..4)] { log.append(saved) }
+  for saved in histories[each(0..8)] { log.append(saved) }
   expect load("data") fails error.Error { cause: :damaged, .. }
 }
 
