@@ -7,7 +7,7 @@ import store/members { Member }
 import ./wording { describe_call }
 
 // How far a tour may run past the tour limit, in minutes, before it's doubted.
-const max_overrun = 12 * 60
+internal const max_overrun = 12 * 60
 
 internal type Doubt =
   | in_future(now: Time)  // A mistyped year would shut out all of the member's later events.

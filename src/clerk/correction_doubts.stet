@@ -1,0 +1,86 @@
+// What a correction would leave that a clerk has to confirm with --force.
+import hours/calendar { Time, format_minutes, format_time }
+import hours/rest { Limits, rest_end }
+import hours/timelines { Timeline }
+import hours/timesheets { Event }
+import store/ledgers { Correction, Ledger }
+import store/members { Member }
+import ./doubts { max_overrun }
+import ./options { format_event }
+import ./wording { describe_call }
+
+type Concern = in_future(now: Time) | resting(until: Int) | long_tour(length: Int)
+
+internal data CorrectionDoubt { member: Member, event: Event, concern: Concern }
+
+// One of a member's events. A correction removes the later of two alike, and one that's accepted
+// never adds a second, so an event that stays has as many alike before it as it had.
+data Occurrence { event: Event, alike_before: Int }
+
+fn occurrence_at(events: [Event], index: Int) -> Occurrence {
+  event = events[index]
+  minute_start = events[..index].partition_point(other => other.at < event.at)
+  Occurrence { event, alike_before: events[minute_start..index].count(other => other == event) }
+}
+
+// Finds each on-duty in required rest, with the rest's end, and each other event that's too far
+// past the tour limit, with the tour's length by then. In both cases a larger number is worse.
+fn find_overruns(limits: Limits, timeline: Timeline) -> Map<Occurrence, Int> {
+  events = timeline.events()
+  sheet = timeline.timesheet()
+  var overruns = Map<Occurrence, Int>(), start = 0, call = 0, finished = 0
+  for index, event in events {
+    if event.kind is :on_duty {
+      start = event.at
+      if event.at < call { overruns[occurrence_at(events, index)] = call }
+    } else if event.at - start > limits.tour + max_overrun {
+      overruns[occurrence_at(events, index)] = event.at - start
+    }
+
+    if event.kind is :off_duty {
+      call = max(call, rest_end(limits, sheet, finished))
+      finished += 1
+    }
+  }
+
+  overruns
+}
+
+// Lists every doubt that's new or worse, in tours that the correction doesn't name too.
+internal fn find_correction_doubts(
+  before: Ledger,
+  correction: Correction,
+  after: Ledger,
+) -> List<CorrectionDoubt> {
+  now = correction.made_at
+  var doubts = List<CorrectionDoubt>()
+  for member in correction.crew {
+    // An event that stays is no further in the future than it was.
+    for event in correction.edits.added {
+      if event.at > now {
+        doubts.push(CorrectionDoubt { member, event, concern: :in_future(now) })
+      }
+    }
+
+    was = before.timeline(member) else panic("only a member who is in the ledger is corrected")
+    timeline = after.timeline(member) else continue
+    known = find_overruns(before.limits, was)
+    for occurrence, amount in find_overruns(after.limits, timeline) {
+      if known.get(occurrence) is some(earlier) and earlier >= amount { continue }
+      event = occurrence.event
+      concern: Concern = if event.kind is :on_duty { :resting(amount) } else { :long_tour(amount) }
+      doubts.push(CorrectionDoubt { member, event, concern })
+    }
+  }
+
+  doubts
+}
+
+internal fn CorrectionDoubt.describe(self) -> Text {
+  event = format_event(@event)
+  match @concern {
+    :in_future(now) => "{@member}'s {event} is in the future, since it's now {format_time(now)}"
+    :resting(until) => "{@member} is resting until {describe_call(until)} at {event}"
+    :long_tour(length) => "{@member}'s tour would be {format_minutes(length)} long at {event}"
+  }
+}
