@@ -7,22 +7,25 @@ import io
 import system
 import clerk/commands
 import clerk/options { Options }
+import clerk/reports
 import clerk/wording
 import server/wal
 import store/journal
 import store/ledgers { Ledger }
 import store/tally
 
-// No event is acknowledged until the store has said that it's on disk.
+// No event or correction is acknowledged until the store has said that it's on disk.
 claim before wording.acknowledgment(_, _, _) { journal.record returned _ }
+claim before reports.correction_acknowledgment(_, _, _) { journal.correct returned _ }
 
 // A ledger only changes by a replay, a commit or a correction, which the proof of replay covers.
 claim never uses Ledger.apply except [journal.replay, journal.commit]
 claim never uses Ledger.corrected except [journal.replay, journal.correct]
 claim never uses wal.BlockingLog.append except [journal.create, journal.commit, journal.correct]
 
-// Every event comes through the function that asks for --force.
+// Every event and correction comes through a function that asks for --force.
 claim never uses journal.commit except [commands.record]
+claim never uses journal.correct except [commands.correct]
 
 // The journal is only ever added to. A checkpoint or a removal would break this.
 claim never uses files except [

@@ -1,25 +1,6 @@
 // These tests run the real main on a simulated machine.
 import server/scenarios { CommandResult, run_command }
-
-fn with_machine(scene: fn()) { scenarios.run(main, autostart: false, scene) }
-
-fn with_ledger(scene: fn()) {
-  with_machine(() => {
-    expect run_command("init").exit_code == 0
-    scene()
-  })
-}
-
-// Returns what a command prints, and fails the test unless it succeeds quietly.
-fn output_of(command: Str) -> Text {
-  result = run_command(command)
-  expect (result.exit_code, result.stderr) == (0, "")
-  result.stdout
-}
-
-fn refusal(message: Str) -> CommandResult {
-  CommandResult { exit_code: 1, stderr: "tieup: {message}\n" }
-}
+import ./helpers { output_of, refusal, with_ledger, with_machine }
 
 test "a tour that ends in limbo past the limit" with scenarios {
   with_ledger(() => {

@@ -7,11 +7,12 @@ import hours/calendar { Time, time_of }
 import hours/rest { Limits }
 import hours/timesheets { Event, Kind, Timesheet }
 import store/journal
-import store/ledgers { Entry, Refused }
+import store/ledgers { Correction, CorrectionRefused, Entry, Refused }
 import store/members { Member }
 import store/tally
-import ./doubts { describe_doubts, find_doubts }
-import ./options { Command, EventOptions }
+import ./correction_doubts { find_correction_doubts }
+import ./doubts { find_doubts }
+import ./options { Command, CorrectOptions, EventOptions }
 import ./reports
 import ./wording
 
@@ -24,6 +25,7 @@ pub fn run(folder: Path, command: Command) -> Text fails Failure {
     fail match e {
       Failure(failure) => failure
       Refused(refused) => Failure.refused(wording.describe_refusal(refused))
+      CorrectionRefused(refused) => Failure.refused(wording.describe_correction_refusal(refused))
       journal.Problem(:no_ledger) =>
         Failure.broken("there's no ledger there: check --data, or start one with init")
       journal.Problem(:other_limits(limits)) =>
@@ -54,6 +56,7 @@ fn dispatch(folder: Path, command: Command) -> Text {
     :transport_start(crew, given) => record(folder, crew, :transport_start, given)
     :transport_end(crew, given) => record(folder, crew, :transport_end, given)
     :off_duty(crew, given) => record(folder, crew, :off_duty, given)
+    :correct(crew, given) => correct(folder, crew, given)
     :hours(member, given) => hours(folder, member, given.at?.time)
     :next_call(member) => {
       (limits, sheet) = look_up(folder, member)
@@ -69,6 +72,10 @@ fn dispatch(folder: Path, command: Command) -> Text {
 
 fn now() -> Time {
   time_of(Clock.now()) else fail error.other("this machine's clock is wrong")
+}
+
+fn needs_force(doubts: [Text]) -> Failure {
+  :refused("{doubts.join("; ")} (use --force to record it anyway)")
 }
 
 fn record(folder: Path, crew: [Member], kind: Kind, given: EventOptions) -> Text {
@@ -94,13 +101,35 @@ fn record(folder: Path, crew: [Member], kind: Kind, given: EventOptions) -> Text
   ledger = journal.record(folder, entry, (before, unrecorded) => {
     if given.force { return }
     doubts = find_doubts(before, unrecorded, now())
-    if not doubts.is_empty() { fail Failure.refused(describe_doubts(doubts)) }
+    if not doubts.is_empty() { fail needs_force(doubts.map(doubt => doubt.describe())) }
   })
 
   var text = ""
   for member in entry.crew {
     sheet = ledger.sheet(member) else panic("an event was just recorded")
     text.add(wording.acknowledgment(ledger.limits, member, sheet))
+  }
+
+  text
+}
+
+fn correct(folder: Path, crew: [Member], given: CorrectOptions) -> Text {
+  correction = Correction {
+    crew: Set.of(crew),
+    edits: given.edits(),
+    reason: given.reason,
+    made_at: now(),
+  }
+
+  ledger = journal.correct(folder, correction, (before, uncorrected, after) => {
+    if given.force { return }
+    doubts = find_correction_doubts(before, uncorrected, after)
+    if not doubts.is_empty() { fail needs_force(doubts.map(doubt => doubt.describe())) }
+  })
+
+  var text = ""
+  for member in correction.crew {
+    text.add(reports.correction_acknowledgment(ledger.limits, member, ledger.sheet(member)))
   }
 
   text

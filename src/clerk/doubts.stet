@@ -1,5 +1,5 @@
-// Events that the ledger can hold, but that are more likely a slip than the truth. Nothing in the
-// journal can be taken back, so a clerk has to confirm these with --force.
+// Events that the ledger can hold, but that are more likely a slip than the truth. A clerk has to
+// confirm these with --force.
 import hours/calendar { Time, format_minutes, format_time }
 import hours/rest { next_call, rest_end }
 import store/ledgers { Entry, Ledger }
@@ -95,15 +95,11 @@ internal fn find_doubts(ledger: Ledger, entry: Entry, now: Time) -> List<Doubt> 
   doubts
 }
 
-fn Doubt.describe(self) -> Text {
+internal fn Doubt.describe(self) -> Text {
   match self {
     :in_future(now) => "that time is in the future, since it's now {format_time(now)}"
     :resting(member, until) => "{member} is resting until {describe_call(until)}"
     :repeated(member) => "{member} already has this event, earlier in the same minute"
     :long_tour(member, length) => "{member}'s tour would be {format_minutes(length)} long"
   }
-}
-
-internal fn describe_doubts(doubts: [Doubt]) -> Text {
-  "{doubts.map(doubt => doubt.describe()).join("; ")} (use --force to record it anyway)"
 }

@@ -3,6 +3,7 @@ pub module
 
 import cli
 import hours/calendar { Minutes, Time, format_minutes, format_time, parse_minutes, parse_time }
+import hours/edits { Edits }
 import hours/rest { Limits }
 import hours/timesheets { Event, Kind }
 import store/members { Member }
@@ -20,6 +21,7 @@ pub type Command =
   | transport_start(crew: Crew, EventOptions)  // record that their ride began
   | transport_end(crew: Crew, EventOptions)    // record that their ride ended
   | off_duty(crew: Crew, EventOptions)         // record their final release
+  | correct(crew: Crew, CorrectOptions)        // remove wrong events, and add the right ones
   | hours(member: Member, HoursOptions)        // show how much time a crew member has left
   | next_call(member: Member)                  // show when they may next be called
   | history(member: Member)                    // list their finished tours, and each month's totals
@@ -38,11 +40,25 @@ pub data EventOptions {
   force: Bool,     // allow a future time, a rest cut short, a likely repeat or a very long tour
 }
 
+pub data CorrectOptions {
+  remove: List<GivenEvent>,  // an event that's wrong, such as off-duty@2027-01-04T19:25Z
+  add: List<GivenEvent>,     // an event that's missing
+  reason: Reason,            // why, for the list of corrections
+  force: Bool,               // allow a future time, a rest cut short or a very long tour
+}
+  where not (remove.is_empty() and add.is_empty()), "name an event with --remove or --add",
+    Set.of(remove + add).size == remove.size + add.size, "an event is named twice"
+
+pub type Reason = Text
+  where not it.is_blank(), "can't be blank",
+    not it.char_list().any(c => c.is_unsafe_to_print()), "can't have control characters"
+
 pub data HoursOptions {
   at: GivenTime?,  // the time to ask about, no earlier than their latest event (default: now)
 }
 
 pub data GivenTime { time: Time }
+pub data GivenEvent { event: Event }
 pub data Length { minutes: Minutes }
 
 pub Options is cli.Cli { data as "--data FOLDER", command as "COMMAND" }
@@ -54,6 +70,13 @@ pub LimitOptions is cli.Cli {
 }
 
 pub EventOptions is cli.Cli { at as "--at TIME" }
+
+pub CorrectOptions is cli.Cli {
+  remove as "--remove EVENT"
+  add as "--add EVENT"
+  reason as "--reason TEXT"
+}
+
 pub HoursOptions is cli.Cli { at as "--at TIME" }
 
 pub GivenTime is Shown {
@@ -78,6 +101,20 @@ internal fn format_event(event: Event) -> Text {
   "{command_name(event.kind)}@{format_time(event.at)}"
 }
 
+pub GivenEvent is Shown {
+  fn text(self) -> Text { format_event(@event) }
+}
+
+pub GivenEvent is FromText {
+  misfit = "must be an event's command, '@' and a time, such as off-duty@2027-01-04T19:25Z"
+
+  fn read(text: Str) -> GivenEvent? {
+    (name, time) = text.cut('@')
+    kind = try Kind.all.first_where(each => command_name(each) == name)
+    GivenEvent { event: Event { kind, at: try parse_time(try time) } }
+  }
+}
+
 pub Length is Shown {
   fn text(self) -> Text { format_minutes(@minutes) }
 }
@@ -90,4 +127,8 @@ pub Length is FromText {
 
 pub fn LimitOptions.limits(self) -> Limits {
   Limits { tour: @tour_limit.minutes, month: @month_limit.minutes, base_rest: @base_rest.minutes }
+}
+
+pub fn CorrectOptions.edits(self) -> Edits {
+  Edits.new(@remove.map(given => given.event), @add.map(given => given.event))
 }

@@ -7,11 +7,20 @@ import hours/timesheets { Event, Timesheet }
 import hours/tours { Tour, month_totals }
 import store/members { Member }
 import ./options { format_event }
-import ./wording { describe_activity, describe_call }
+import ./wording { describe_activity, describe_call, describe_unknown }
 
 internal fn next_call_report(limits: Limits, member: Member, sheet: Timesheet) -> Text {
   call = next_call(limits, sheet) else return "{member} is on a tour, and can't be called\n"
   "{member} may next be called at {describe_call(call)}\n"
+}
+
+internal fn correction_acknowledgment(limits: Limits, member: Member, sheet: Timesheet?) -> Text {
+  answer = match sheet {
+    some(corrected) => next_call_report(limits, member, corrected)
+    none => "{describe_unknown(member)}\n"
+  }
+
+  "{member}'s record is corrected\n  {answer}"
 }
 
 fn status(limits: Limits, sheet: Timesheet, at: Time) -> Text {

@@ -3,8 +3,9 @@ import hours/calendar { Time, format_minutes, format_time }
 import hours/rest { Limits, next_call, required_rest }
 import hours/timesheets { Kind, Timesheet }
 import hours/tours { Activity }
-import store/ledgers { Refused }
+import store/ledgers { CorrectionRefused, Refused }
 import store/members { Member }
+import ./options { format_event }
 
 table what_happened(kind: Kind) -> Str {
   :on_duty         => "went on duty"
@@ -45,6 +46,15 @@ internal fn describe_refusal(refused: Refused) -> Text {
     :not_on_duty => "{member} isn't on duty"
     :out_of_turn(activity) =>
       "{member} is {describe_activity(activity)}, so the next event is {next_commands(activity)}"
+  }
+}
+
+internal fn describe_correction_refusal(refused: CorrectionRefused) -> Text {
+  match refused {
+    :unknown(member) => describe_unknown(member)
+    :misfit(member, :missing(event)) => "{member} has no {format_event(event)} to remove"
+    :misfit(member, :out_of_turn(event, reason)) =>
+      "{format_event(event)} wouldn't fit: {describe_refusal(Refused { member, reason })}"
   }
 }
 

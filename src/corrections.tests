@@ -1,0 +1,130 @@
+// Correcting a record, through the real main on a simulated machine.
+import server/scenarios { run_command }
+import ./helpers { output_of, refusal, with_ledger }
+
+const advice = "(use --force to record it anyway)"
+
+fn with_finished_tour(scene: fn()) {
+  with_ledger(() => {
+    _ = output_of("on-duty ann bob --at 2027-01-04T06:00Z")
+    _ = output_of("off-duty ann bob --at 2027-01-04T16:00Z")
+    scene()
+  })
+}
+
+const wrong_release = "--remove off-duty@2027-01-04T16:00Z"
+
+test "a tie-up and a ride that are reported late, and a mistyped ID" with scenarios {
+  with_finished_tour(() => {
+    _ = output_of("on-duty ann anne --at 2027-01-05T03:00Z")
+    late = "correct ann bob {wrong_release} --add off-duty@2027-01-04T19:25Z "
+      + "--add transport-end@2027-01-04T13:25-06:00 --add tie-up@2027-01-04T17:00Z "
+      + "--add transport-start@2027-01-04T18:10Z --reason 'tie-up and ride reported late'"
+    expect run_command(late)
+      == refusal("ANN is resting until 2027-01-05T06:50Z at on-duty@2027-01-05T03:00Z {advice}")
+
+    // The second is a repeat.
+    for command in ["{late} --force", late] {
+      expect output_of(command) == """
+        ANN's record is corrected
+          ANN is on a tour, and can't be called
+        BOB's record is corrected
+          BOB may next be called at 2027-01-05T06:50Z
+
+        """
+    }
+
+    expect output_of("correct anne --remove on-duty@2027-01-05T03:00Z --reason 'mistyped ID'")
+      == "ANNE's record is corrected\n  ANNE isn't in the ledger\n"
+    expect output_of("events ann") == """
+      on-duty@2027-01-04T06:00Z
+      tie-up@2027-01-04T17:00Z
+      transport-start@2027-01-04T18:10Z
+      transport-end@2027-01-04T19:25Z
+      off-duty@2027-01-04T19:25Z
+      on-duty@2027-01-05T03:00Z
+
+      """
+  })
+}
+
+test "removing the last release reopens the tour" with scenarios {
+  with_finished_tour(() => {
+    expect output_of("correct ann {wrong_release} --reason early")
+      == "ANN's record is corrected\n  ANN is on a tour, and can't be called\n"
+    expect output_of("off-duty ann --at 2027-01-04T15:00Z").contains("on duty 9h00m")
+    expect output_of("next-call bob") == "BOB may next be called at 2027-01-05T02:00Z\n"
+  })
+}
+
+test "someone with no events left is unknown, and then new" with scenarios {
+  with_finished_tour(() => {
+    removal = "correct ann {wrong_release} --remove on-duty@2027-01-04T06:00Z --reason absent"
+    expect output_of(removal) == output_of(removal)
+    for command in [
+      "hours ann",
+      "next-call ann",
+      "history ann",
+      "events ann",
+      "correct ann --add on-duty@2027-01-04T06:00Z --reason present",
+    ] {
+      expect run_command(command) == refusal("ANN isn't in the ledger")
+    }
+
+    expect output_of("on-duty ann --at 2027-01-03T06:00Z").contains("ANN is new to the ledger")
+  })
+}
+
+test "a correction that doesn't fit one member can't be forced, and changes nobody" with scenarios {
+  with_finished_tour(() => {
+    _ = output_of("on-duty bob --at 2027-01-05T03:00Z")
+    before = output_of("events ann")
+    options = "--reason slip {each("", "--force")}"
+    expect run_command("correct ann cy {wrong_release} {options}")
+      == refusal("CY isn't in the ledger")
+    expect run_command("correct bob ann --remove on-duty@2027-01-05T03:00Z {options}")
+      == refusal("ANN has no on-duty@2027-01-05T03:00Z to remove")
+    expect run_command("correct ann bob {wrong_release} --add off-duty@2030-01-01T00:00Z {options}")
+      == refusal(
+        "on-duty@2027-01-05T03:00Z wouldn't fit: BOB is on duty, so the next event is tie-up or off-duty"
+      )
+
+    expect output_of("events ann") == before
+    expect output_of("events bob") == "{before}on-duty@2027-01-05T03:00Z\n"
+  })
+}
+
+test "the refusal lists every doubt, for every member" with scenarios {
+  with_finished_tour(() => {
+    release = "off-duty@2027-03-01T09:01Z"
+    doubts = ["ANN", "BOB"].flat_map(id => [
+      "{id}'s {release} is in the future, since it's now 2027-03-01T09:00Z",
+      "{id}'s tour would be 1347h01m long at {release}",
+    ])
+    expect run_command("correct ann bob {wrong_release} --add {release} --reason slip")
+      == refusal("{doubts.join("; ")} {advice}")
+  })
+}
+
+test "a wrong correction is a wrong command line" with scenarios {
+  with_finished_tour(() => {
+    for options in [
+      "--reason slip",
+      "{wrong_release}",
+      "{wrong_release} {wrong_release} --reason slip",
+      "{wrong_release} --add off-duty@2027-01-04T10:00-06:00 --reason slip",
+      "--add tie-up@2027-01-04T15:00Z --add tie-up@2027-01-04T15:00Z --reason slip",
+      "--add tie_up@2027-01-04T15:00Z --reason slip",
+      "--add tie-up@2027-01-04T15:00 --reason slip",
+      "--add tie-up --reason slip",
+      "{wrong_release} --reason ''",
+      "{wrong_release} --reason ' \u{a0}'",
+      "{wrong_release} --reason 'one\n  removed on-duty@2027-01-04T06:00Z'",
+      "{wrong_release} --reason 'a\tb'",
+      "{wrong_release} --reason 'a\u{9b}b'",
+      "{wrong_release} --reason one --reason two",
+    ] {
+      expect run_command("correct ann {options}").exit_code == 2
+    }
+  })
+}
