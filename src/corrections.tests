@@ -71,6 +71,12 @@ test "someone with no events left is unknown, and then new" with scenarios {
       expect run_command(command) == refusal("ANN isn't in the ledger")
     }
 
+    expect output_of("corrections ann") == """
+      2027-03-01T09:00Z absent
+        removed on-duty@2027-01-04T06:00Z
+        removed off-duty@2027-01-04T16:00Z
+
+      """
     expect output_of("on-duty ann --at 2027-01-03T06:00Z").contains("ANN is new to the ledger")
   })
 }
@@ -103,6 +109,46 @@ test "the refusal lists every doubt, for every member" with scenarios {
     ])
     expect run_command("correct ann bob {wrong_release} --add {release} --reason slip")
       == refusal("{doubts.join("; ")} {advice}")
+  })
+}
+
+test "corrections lists each with its time and reason, and its events in order" with scenarios {
+  with_finished_tour(() => {
+    _ = output_of(
+      "correct ann --add transport-start@2027-01-04T15:00Z --add transport-end@2027-01-04T15:00Z "
+        + "--add transport-start@2027-01-04T14:00Z --add tie-up@2027-01-04T08:00-06:00 "
+        + "{wrong_release} --reason 'still in Zoë’s van'"
+    )
+
+    scenarios.wait(1h)
+    _ = output_of("correct ann --add transport-end@2027-01-04T17:00Z --reason arrived")
+    expect output_of("corrections ann") == """
+      2027-03-01T09:00Z still in Zoë’s van
+        removed off-duty@2027-01-04T16:00Z
+        added tie-up@2027-01-04T14:00Z
+        added transport-start@2027-01-04T14:00Z
+        added transport-end@2027-01-04T15:00Z
+        added transport-start@2027-01-04T15:00Z
+      2027-03-01T10:00Z arrived
+        added transport-end@2027-01-04T17:00Z
+
+      """
+    expect output_of("corrections bob") == "BOB has no corrections\n"
+  })
+}
+
+test "a repeat isn't recorded twice, though it's new for the rest of the crew" with scenarios {
+  with_finished_tour(() => {
+    _ = output_of("correct ann {wrong_release} --add off-duty@2027-01-04T17:00Z --reason slip")
+    first = output_of("corrections ann")
+    scenarios.wait(1h)
+    again = "correct bob ann --reason slip --add off-duty@2027-01-04T11:00-06:00 {wrong_release}"
+    expect output_of(again) == output_of("{again} --force")
+    expect output_of("corrections ann") == first
+    expect output_of("corrections bob") == first.replace("03-01T09:00Z", "03-01T10:00Z")
+
+    _ = output_of("on-duty ann")
+    expect run_command(again) == refusal("ANN has no off-duty@2027-01-04T16:00Z to remove")
   })
 }
 

@@ -237,7 +237,7 @@ test "events lists a member's events in UTC, in the order that they came" with s
 test "a question about an unknown member or an earlier time is refused" with scenarios {
   with_ledger(() => {
     _ = output_of("on-duty ann --at 2020-01-04T06:00Z")
-    for question in ["hours", "next-call", "history", "events"] {
+    for question in ["hours", "next-call", "history", "events", "corrections"] {
       expect run_command("{question} anne") == refusal("ANNE isn't in the ledger")
     }
 

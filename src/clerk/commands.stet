@@ -67,6 +67,7 @@ fn dispatch(folder: Path, command: Command) -> Text {
       reports.history_report(limits, member, sheet)
     }
     :events(member) => events(folder, member)
+    :corrections(member) => corrections(folder, member)
   }
 }
 
@@ -148,6 +149,11 @@ fn events(folder: Path, member: Member) -> Text {
   ledger = journal.load(folder)
   timeline = ledger.timeline(member) else fail unknown(member)
   reports.events_report(timeline.events())
+}
+
+fn corrections(folder: Path, member: Member) -> Text {
+  ledger = journal.load(folder)
+  reports.corrections_report(member, ledger.corrections_of(member) else fail unknown(member))
 }
 
 fn hours(folder: Path, member: Member, given: Time?) -> Text {

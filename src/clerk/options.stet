@@ -26,6 +26,7 @@ pub type Command =
   | next_call(member: Member)                  // show when they may next be called
   | history(member: Member)                    // list their finished tours, and each month's totals
   | events(member: Member)                     // list their events that count now
+  | corrections(member: Member)                // list the corrections to their record
 
 pub type Crew = List<Member> where not it.is_empty()
 

@@ -5,6 +5,7 @@ import hours/remaining { remaining, time_left }
 import hours/rest { Limits, next_call, required_rest, rest_end }
 import hours/timesheets { Event, Timesheet }
 import hours/tours { Tour, month_totals }
+import store/ledgers { Correction }
 import store/members { Member }
 import ./options { format_event }
 import ./wording { describe_activity, describe_call, describe_unknown }
@@ -90,5 +91,17 @@ internal fn history_report(limits: Limits, member: Member, sheet: Timesheet) -> 
 internal fn events_report(events: [Event]) -> Text {
   var text = ""
   for event in events { text.add("{format_event(event)}\n") }
+  text
+}
+
+internal fn corrections_report(member: Member, corrections: [Correction]) -> Text {
+  if corrections.is_empty() { return "{member} has no corrections\n" }
+  var text = ""
+  for correction in corrections {
+    text.add("{format_time(correction.made_at)} {correction.reason}\n")
+    for event in correction.edits.removed { text.add("  removed {format_event(event)}\n") }
+    for event in correction.edits.added { text.add("  added {format_event(event)}\n") }
+  }
+
   text
 }

@@ -78,6 +78,12 @@ pub fn Ledger.sheet(self, member: Member) -> Timesheet? { (try @timeline(member)
 
 pub fn Ledger.latest(self, member: Member) -> Event? { (try @timelines.get(member)).latest() }
 
+// Lists a member's corrections, oldest first. Returns none if they were never in the ledger.
+pub fn Ledger.corrections_of(self, member: Member) -> List<Correction>? {
+  if not @timelines.has(member) { return none }
+  @corrections.filter(correction => correction.crew.has(member))
+}
+
 pub fn Ledger.validate(self, entry: Entry) fails Refused {
   for member in entry.crew {
     if refusal_after(@latest(member), entry.event) is some(reason) {
