@@ -50,12 +50,16 @@ data Person {
   minutes: List<WorkedMinute> = [],
   releases: List<Release> = [],
   callable_at: Int = 0,
+  corrections: List<Text> = [],  // The lines that `corrections` prints
+  latest_correction: Text = "",  // Its lines, if nothing has happened since
 }
 
 fn stamp(minute: Int) -> Text {
   moment = Moment.from_seconds(1_580_500_800 + minute * 60)
   "{"{moment}".first_bytes(16)}Z"
 }
+
+fn spell(event: (Verb, Int)) -> Text { "{event.0.word}@{stamp(event.1)}" }
 
 fn month_name(minute: Int) -> Text {
   if minute < february { "2020-01" } else { "2020-02" }
@@ -124,6 +128,7 @@ fn Person.record(edit self, verb: Verb, at: Int) {
   @pass_time(at)
   @last_verb = verb
   @events.push((verb, at))
+  @latest_correction = ""
   if verb is :on_duty { @started_at = at }
   if verb is not :off_duty { return }
 
@@ -246,6 +251,153 @@ fn take_step(edit people: [Person], step: Step, stretch: Int) {
   expect result.stdout == members.map(member => people[member].acknowledgment(at)).join("")
 }
 
+const minute_order: List<Verb> = [:on_duty, :tie_up, :transport_end, :transport_start, :off_duty]
+
+data Request { removed: List<(Verb, Int)> = [], added: List<(Verb, Int)> = [] }
+
+// Each slip is at a position in the first member's events, so that many corrections fit.
+type Offset = Int where -60 <= it <= 60
+
+type Slip =
+  | mistimed(u8, Offset)
+  | extra_events(u8, u8)
+  | missed_event(u8, Verb, Offset)
+  | missed_tie_up(u8, Offset)
+  | missed_ride(u8, Offset)
+  | missed_tour(u8, Offset)
+
+data Fix { crew: Crew, slip: Slip, force: Bool }
+
+fn request_for(events: [(Verb, Int)], slip: Slip, stretch: Int) -> Request {
+  if events.is_empty() { return Request { added: [(:on_duty, 0)] } }
+  match slip {
+    :mistimed(index, offset) => {
+      (verb, at) = events[Int(index) % events.size]
+      Request { removed: [(verb, at)], added: [(verb, at + offset * stretch)] }
+    }
+    :extra_events(index, count) => Request {
+      removed: events[Int(index) % events.size..].first_items(1 + Int(count) % 5),
+    }
+    :missed_event(index, verb, offset) => Request { added: [(verb, near(events, index, offset))] }
+    :missed_tie_up(index, offset) => Request { added: [(:tie_up, near(events, index, offset))] }
+    :missed_ride(index, offset) => {
+      at = near(events, index, offset)
+      Request { added: [(:transport_end, at + 1), (:transport_start, at)] }
+    }
+    :missed_tour(index, offset) => {
+      at = near(events, index, offset)
+      Request { added: [(:off_duty, at), (:on_duty, at - offset.abs() / 4)] }
+    }
+  }
+}
+
+fn near(events: [(Verb, Int)], index: u8, offset: Offset) -> Int {
+  events[Int(index) % events.size].1 + offset / 6
+}
+
+fn Request.lines(self) -> List<Text> {
+  var lines = List<Text>()
+  for (label, events) in [("removed", @removed), ("added", @added)] {
+    for event in events.sorted_by(((verb, at)) => (at, minute_order.find(verb) else 0)) {
+      lines.push("{label} {spell(event)}")
+    }
+  }
+
+  lines
+}
+
+// How far the event would be into a rest, or beyond the longest tour that needs no --force.
+fn Person.overrun(self, verb: Verb, at: Int) -> Int {
+  if verb is not :on_duty { return max(at - @started_at - tour_limit - 12 * 60, 0) }
+  if @releases.is_empty() { 0 } else { max(@callable_at - at, 0) }
+}
+
+// `words` are in the refusal, along with the member's ID.
+data Unfit { id: Text, words: Text }
+data Noted { verb: Verb, at: Int, overrun: Int }
+
+// Edits the list of events, in which each remembers its own overrun.
+fn Person.edited_events(self, request: Request) -> List<Noted> {
+  if @events.is_empty() { fail Unfit { id: @id, words: "isn't in the ledger" } }
+  var notes = List<Noted>(), replayed = Person { id: @id }
+  for (verb, at) in @events {
+    notes.push(Noted { verb, at, overrun: replayed.overrun(verb, at) })
+    replayed.record(verb, at)
+  }
+
+  for event in request.removed {
+    index = notes.find_last_where(note => (note.verb, note.at) == event)
+    notes.remove(index else fail Unfit { id: @id, words: "to remove" })
+  }
+
+  notes.extend(request.added.map(((verb, at)) => Noted { verb, at, overrun: 0 }))
+  notes.sorted_by(note => {
+    has_gained = request.added.any(event => event.1 == note.at)
+    (note.at, if has_gained { minute_order.find(note.verb) else 0 } else { 0 })
+  })
+}
+
+// Starts again, and records just the events that count now.
+fn Person.corrected(self, request: Request, edit warnings: List<Text>) -> Person {
+  var person = Person { id: @id }
+  for note in @edited_events(request) {
+    event = spell((note.verb, note.at))
+    if not person.accepts(note.verb, note.at) { fail Unfit { id: @id, words: "{event} wouldn't" } }
+    if person.overrun(note.verb, note.at) > note.overrun {
+      warnings.push(
+        if note.verb is :on_duty {
+          "{@id} is resting until {stamp(person.callable_at)} at {event}"
+        } else {
+          "{@id}'s tour would be {length(note.at - person.started_at)} long at {event}"
+        }
+      )
+    }
+
+    person.record(note.verb, note.at)
+  }
+
+  person.corrections = @corrections + ["2027-03-01T09:00Z slip"] + request.lines()
+  person.latest_correction = request.lines().join(" ")
+  person
+}
+
+fn correct(edit people: List<Person>, crew: Crew, request: Request, force: Bool) {
+  ids = crew.members().map(member => people[member].id).join(" ")
+  options = request.added.map(event => "--add {spell(event)}")
+    + request.removed.map(event => "--remove {spell(event)}")
+  flag = if force { " --force" } else { "" }
+  result = run_command("correct {ids} {options.join(" ")} --reason slip{flag}")
+  if Set.of(request.removed + request.added).size < options.size {
+    expect (result.exit_code, result.stdout) == (2, "")
+    return
+  }
+
+  var after = copy people, warnings = List<Text>()
+  for member in crew.members() {
+    if people[member].latest_correction == request.lines().join(" ") { continue }
+    after[member] = people[member].corrected(request, edit warnings) catch unfit {
+      expect (result.exit_code, result.stdout) == (1, "")
+      expect result.stderr.contains(unfit.id) and result.stderr.contains(unfit.words)
+      return
+    }
+  }
+
+  if not warnings.is_empty() and not force {
+    expect (result.exit_code, result.stdout) == (1, "")
+    expect result.stderr == "tieup: {warnings.join("; ")} (use --force to record it anyway)\n"
+    return
+  }
+
+  people = after
+  expect result.exit_code == 0
+  expect result.stdout == crew.members().map(member => people[member].correction_reply()).join("")
+}
+
+fn Person.correction_reply(self) -> Text {
+  call = if @events.is_empty() { "{@id} isn't in the ledger" } else { @next_call() }
+  "{@id}'s record is corrected\n  {call}\n"
+}
+
 // Returns the lines that a question prints, without the padding between columns.
 fn answer(question: Str) -> List<Text> {
   result = run_command(question)
@@ -254,6 +406,10 @@ fn answer(question: Str) -> List<Text> {
 }
 
 fn check_answers(person: Person) {
+  if not person.corrections.is_empty() {
+    expect answer("corrections {person.id}") == person.corrections
+  }
+
   latest = person.last_at else {
     expect run_command("next-call {person.id}").exit_code == 1
     return
@@ -266,17 +422,33 @@ fn check_answers(person: Person) {
 
   expect answer("next-call {person.id}") == [person.next_call()]
   expect answer("history {person.id}") == person.history()
+  expect answer("events {person.id}") == person.events.map(event => spell(event))
 }
 
-// Runs the steps with a power cut after each, and then asks about both people, named or not.
-// Each gap is multiplied by `stretch`.
+type Turn = step(Step) | fix(Fix) | repeat_fix(Crew)
+
 fn compare_with_model(steps: [Step], stretch: Int = 1) -> List<Person> {
+  compare_turns(steps.map(step => Turn.step(step)), stretch)
+}
+
+// Takes the turns with a power cut after each, and then asks about both people, named or not.
+// Each gap is multiplied by `stretch`.
+fn compare_turns(turns: [Turn], stretch: Int) -> List<Person> {
   var people: List<Person> = [Person { id: "ANN" }, Person { id: "BOB" }]
   scenarios.run(main.main, autostart: false, () => {
     limits = "--tour-limit {length(tour_limit)} --month-limit {length(month_limit)}"
     expect run_command("init {limits} --base-rest {length(base_rest)}").exit_code == 0
-    for step in steps {
-      take_step(edit people, step, stretch)
+    var request = Request { added: [(:on_duty, 0)] }
+    for turn in turns {
+      match turn {
+        :step(step) => take_step(edit people, step, stretch)
+        :fix(fix) => {
+          request = request_for(people[fix.crew.members()[0]].events, fix.slip, stretch)
+          correct(edit people, fix.crew, request, fix.force)
+        }
+        :repeat_fix(crew) => correct(edit people, crew, request, false)
+      }
+
       scenarios.power_loss()
       for person in people { check_answers(person) }
     }
@@ -327,6 +499,27 @@ test "the model agrees about the time left at the end of a month" with scenarios
   _ = compare_with_model(events.map(((verb, gap)) => {
     Step { crew: :ann, choice: :any_verb(verb), gap, force: false }
   }))
+}
+
+// The crew starts with three tours, which pass both limits. The last begins in the minute of a
+// release.
+test "the model agrees about corrections, among later events" (turns: [Turn; 12], is_slow: Bool)
+    with scenarios {
+  set_time_limit(120s)
+  events: List<(Verb, Gap)> = [
+    (:on_duty, 0),
+    (:off_duty, 88),
+    (:on_duty, 30),
+    (:tie_up, 70),
+    (:off_duty, 25),
+    (:on_duty, 0),
+    (:off_duty, 60),
+  ]
+  start = events.map(((verb, gap)) => {
+    Turn.step(Step { crew: :ann_and_bob, choice: :any_verb(verb), gap, force: true })
+  })
+
+  _ = compare_turns(start + turns, if is_slow { 9 } else { 1 })
 }
 
 data Move { choice: u8, is_a_minute_later: Bool }
