@@ -8,14 +8,34 @@ const reads: List<Text> = [
   "hours ann --at 2020-01-09T00:00Z",
   "hours bob --at 2020-01-09T00:00Z",
   "hours cy --at 2020-01-09T00:00Z",
+  "events ann",
+  "events bob",
+  "corrections ann",
+  "corrections bob",
 ]
+
+const late_start = "correct ann bob --remove on-duty@2020-01-04T06:00Z "
+  + "--add on-duty@2020-01-04T07:00Z --reason late"
 
 // A recovery may copy the journal from one file to the other, so it's compared by what `reads`
 // show.
 const journal_files: List<Text> = ["data/journal.0", "data/journal.1", "data/journal.torn"]
 
+// A correction shows when it was made, and a fault can put off its second try to the next minute.
+// With the date stopped, runs can still be compared exactly.
+type StoppedDate {}
+
+StoppedDate is Clock {
+  fn now(self) -> Moment { Moment.from_seconds(1_800_000_000) }
+  forward monotonic, monotonic_micros
+}
+
+fn main_at_fixed_date() -> u8 {
+  with Clock = StoppedDate {} { main.main() }
+}
+
 fn with_crew_on_duty(scene: fn()) {
-  scenarios.run(main.main, autostart: false, () => {
+  scenarios.run(main_at_fixed_date, autostart: false, () => {
     expect run_command("init").exit_code == 0
     expect run_command("on-duty ann bob --at 2020-01-04T06:00Z").exit_code == 0
     scene()
@@ -29,6 +49,12 @@ test "whatever fails, an event is recorded for the whole crew or for nobody" wit
       reads: reads,
       ignored_files: journal_files,
     )
+  })
+}
+
+test "whatever fails, a correction is made whole and once, or not at all" with scenarios {
+  with_crew_on_duty(() => {
+    check_all_or_nothing(late_start, reads: reads, ignored_files: journal_files)
   })
 }
 
@@ -57,6 +83,8 @@ table Concurrent | arguments: Str {
   tie_up         | "tie-up ann --at 2020-01-04T17:00Z"
   release        | "off-duty ann bob --at 2020-01-04T19:00Z"
   other_crew     | "on-duty cy --at 2020-01-04T08:00Z"
+  correction     | late_start
+  rival          | "correct bob --remove on-duty@2020-01-04T06:00Z --reason absent"
   question       | "next-call ann"
 }
 
@@ -64,6 +92,7 @@ test "two commands at once act as if one ran after the other" (
   first: Concurrent,
   second: Concurrent,
 ) with scenarios {
+  set_time_limit(180s)
   with_crew_on_duty(() => check_concurrent(first.arguments, second.arguments, reads: reads))
 }
 

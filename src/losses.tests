@@ -46,6 +46,16 @@ test "a journal that has lost an acknowledged event stops every command" with sc
   })
 }
 
+test "so does one that has lost an acknowledged correction" with scenarios {
+  with_ann_on_tour(() => {
+    removal = "correct ann --remove on-duty@2020-01-06T06:00Z --reason slip"
+    expect run_command(removal).exit_code == 0
+    lose_last_event()
+    result = run_command(each("events ann", "corrections ann", removal))
+    expect result.exit_code == 3 and result.stderr.contains("has 4 of 5")
+  })
+}
+
 test "a journal with a file missing isn't taken for no ledger" with scenarios {
   with_ann_on_tour(() => {
     scenarios.remove_file(each("data/journal.0", "data/journal.1"))

@@ -1,6 +1,7 @@
-// A journal that an earlier build wrote, with each kind of record. Offices keep theirs for years,
+// Journals that earlier builds wrote, with each kind of record. Offices keep theirs for years,
 // so never make the files in golden/ again to get these tests to pass.
 import server/scenarios { run_command }
+import ./helpers { output_of }
 import ./main
 
 // All of the records are in the first file, and the second is the log's spare.
@@ -35,6 +36,32 @@ test "an earlier build's journal gives the answers that it gave then" with scena
         on duty 11h00m, limbo 2h00m, rest 9h30m, next call 2020-01-05T04:30Z
 
       """
+  })
+}
+
+test "a journal from before there were corrections can be corrected" with scenarios {
+  with_saved_journal(() => {
+    expect output_of("corrections ann") == "ANN has no corrections\n"
+
+    // The earlier tour now adds 35 minutes less to January's excess.
+    edits = "--remove on-duty@2020-01-04T06:00Z --add on-duty@2020-01-04T06:35Z"
+    expect run_command("correct ann {edits} --reason late").stdout
+      == "ANN's record is corrected\n  ANN may next be called at 2020-02-01T11:00Z\n"
+  })
+}
+
+const corrected_records: [u8] = embed "golden/corrected/journal.0"
+const corrected_spare: [u8] = embed "golden/corrected/journal.1"
+
+test "an earlier build's corrections give the record that they gave then" with scenarios {
+  scenarios.run(main.main, autostart: false, () => {
+    scenarios.write_file("data/journal.0", corrected_records)
+    scenarios.write_file("data/journal.1", corrected_spare)
+    expect output_of("events ann")
+      == "on-duty@2020-01-04T06:00Z\ntie-up@2020-01-04T19:25Z\noff-duty@2020-01-04T19:25Z\n"
+    expect run_command("events anne").exit_code == 1
+    expect output_of("corrections anne")
+      == "2027-01-07T14:35Z mistyped ID\n  removed on-duty@2020-01-04T06:00Z\n"
   })
 }
 

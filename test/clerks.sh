@@ -35,3 +35,17 @@ for member in a b c d; do
   "$PROGRAM" history "$member" | grep -F '2020-01   99h00m  13h30m   112h30m'
   "$PROGRAM" next-call "$member" | grep -F 'may next be called at 2020-01-09T23:00Z'
 done
+
+# Four clerks correct the same crew at once, and each repeats a command that was killed. A repeat is
+# refused if another clerk's correction came in between, but is never recorded twice.
+for day in 1 2 3 4; do
+  record "0.00$day" correct a b c d --reason "day $day" \
+    --remove "tie-up@2020-01-0${day}T11:00Z" --add "tie-up@2020-01-0${day}T10:00Z" \
+    > "log.$day" 2>&1 &
+done
+wait
+
+for member in a b c d; do
+  "$PROGRAM" history "$member" | grep -F '2020-01   95h00m  17h30m   112h30m'
+  test "$("$PROGRAM" corrections "$member" | wc -l)" -eq 12
+done
