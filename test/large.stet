@@ -1,18 +1,20 @@
-// Builds ten years of a 100-person railroad's journal, and runs each kind of command on it.
+// Builds ten years of a 100-person railroad's journal, and runs each kind of command on it. Then it
+// gives as many events to one member, which is the worst case for a correction.
 import bytes
 import error
 import exec
 import tasks
 import hours/calendar { parse_time }
+import hours/edits { Edits }
 import hours/rest { Limits }
 import hours/timesheets { Event, Kind }
 import server/wal
 import store/journal { Record }
-import store/ledgers { Entry }
+import store/ledgers { Correction, Entry }
 import store/members { Member }
 
-const staff = 100
-const tours_each = 2_500
+const tour_count = 250_000
+const correction_count = 5_000
 const minutes_between_tours = 35 * 60
 
 const tour: List<(Kind, Int)> = [
@@ -23,27 +25,46 @@ const tour: List<(Kind, Int)> = [
   (:off_duty, 760),
 ]
 
-// This writes straight to the log, since a command for each event would take days.
-fn fill_journal() {
-  journal.create("data", Limits { tour: 720, month: 16_560, base_rest: 600 })
+fn event_in(tour_index: Int, kind: Kind, offset: Int) -> Event {
   first = parse_time("2010-01-01T00:00Z") else panic("not a time")
-  var log = wal.open("data", journal.log_name, _ => true)
+  Event { kind, at: first + tour_index * minutes_between_tours + offset }
+}
+
+fn crew_of(number: Int) -> Set<Member> {
+  Set.of([Member.read("E{number}") else panic("not an ID")])
+}
+
+fn write_records(staff: Int) {
+  for index in 0..tour_count / staff {
+    for number in 0..staff {
+      for (kind, offset) in tour {
+        entry = Entry { crew: crew_of(number), event: event_in(index, kind, offset) }
+        _ = wal.write(bytes.encode(Record.entry(entry)))
+      }
+    }
+  }
+
+  // Each takes the ride out of one of the oldest tours, and moves its tie-up.
+  for count in 0..correction_count {
+    events = tour.map(((kind, offset)) => event_in(count / staff, kind, offset))
+    correction = Correction {
+      crew: crew_of(count % staff),
+      edits: Edits.new(events[1..4], [event_in(count / staff, :tie_up, 700)]),
+      reason: "no ride",
+      made_at: events[4].at,
+    }
+
+    _ = wal.write(bytes.encode(Record.correction(correction)))
+  }
+}
+
+// This writes straight to the log, since a command for each event would take days.
+fn fill_journal(folder: Path, staff: Int) {
+  journal.create(folder, Limits { tour: 720, month: 16_560, base_rest: 600 })
+  var log = wal.open(folder, journal.log_name, _ => true)
   log.disable_checkpoints()
   with wal.Wal = edit log {
-    tasks.cancel_when(
-      () => {
-        for index in 0..tours_each {
-          for number in 0..staff {
-            member = Member.read("E{number}") else panic("not an ID")
-            for (kind, offset) in tour {
-              event = Event { kind, at: first + index * minutes_between_tours + offset }
-              _ = wal.write(bytes.encode(Record.entry(Entry { crew: Set.of([member]), event })))
-            }
-          }
-        }
-      },
-      () => wal.run_writer(_ => false, _ => true),
-    )
+    tasks.cancel_when(() => write_records(staff), () => wal.run_writer(_ => false, _ => true))
   }
 }
 
@@ -55,15 +76,31 @@ fn check_output(command: Command, expected: Str) {
 }
 
 fn main() {
-  fill_journal()
+  fill_journal("data", staff: 100)
   program = Env.get("PROGRAM") else fail error.other("PROGRAM isn't set")
   check_output("{program} init", "The ledger is ready")
   check_output("{program} next-call e99", "E99 may next be called at 2019-12-25T08:20Z")
   check_output("{program} history e99", "2019-12-24T21:40Z   11h00m    0h40m   1h00m  10h40m")
   check_output("{program} on-duty e0 e99 --at 2020-01-01T00:00Z", "E99 went on duty")
   check_output("{program} hours e0 --at 2020-01-01T01:00Z", "E0 has 11h00m left")
+  check_output("{program} events e99", "tie-up@2010-01-01T11:40Z\noff-duty@2010-01-01T12:40Z")
+  check_output("{program} corrections e99", "2010-01-01T12:40Z no ride")
+  check_output(
+    "{program} correct e98 e99 --remove tie-up@2010-01-01T11:40Z --reason none",
+    "E98 may next be called at 2019-12-25T08:20Z",
+  )
 
   // This is the longest tour that the calendar still has room for.
   check_output("{program} off-duty e0 --at 9999-12-31T23:59Z --force", "after the year 9999")
   check_output("{program} history e0", "9999-12")
+
+  fill_journal("data/one", staff: 1)
+  check_output(
+    "{program} --data data/one correct e0 --remove tie-up@2010-01-01T11:40Z --reason none",
+    "E0 may next be called at 3008-",
+  )
+
+  check_output("{program} --data data/one history e0", "2010-01-01T12:40Z   12h40m    0h00m")
+  check_output("{program} --data data/one events e0", "off-duty@3008-")
+  check_output("{program} --data data/one corrections e0", " none\n  removed tie-up@2010-01-01")
 }
