@@ -115,6 +115,14 @@ fn record(folder: Path, crew: [Member], kind: Kind, given: EventOptions) -> Text
 }
 
 fn correct(folder: Path, crew: [Member], given: CorrectOptions) -> Text {
+  // What's acknowledged is what the store was given: these edits and this reason, for all of the
+  // crew.
+  claim if succeeds {
+    any journal.correct(_, saved, _) returned _ {
+      saved.crew == Set.of(crew) and saved.edits == given.edits() and saved.reason == given.reason
+    }
+  }
+
   correction = Correction {
     crew: Set.of(crew),
     edits: given.edits(),

@@ -22,6 +22,8 @@ pub Edits is Equal
 pub Edits is Bytes
 
 pub fn Edits.new(removed: [Event], added: [Event]) -> Edits {
+  claim is_permutation(result.removed, removed) and is_permutation(result.added, added)
+
   Edits { removed: in_order(removed), added: in_order(added) }
 }
 
@@ -29,8 +31,14 @@ fn in_order(events: [Event]) -> List<Event> {
   events.sorted_by(event => (event.at, rank(event.kind)))
 }
 
+pub spec fn Edits.touches(self, at: Time) -> Bool {
+  @removed.any(event => event.at == at) or @added.any(event => event.at == at)
+}
+
 // Lists the minutes that lose or gain an event, oldest first.
 pub fn Edits.times(self) -> List<Time> {
+  claim every at: Time { result.has(at) == @touches(at) }
+
   var times = (@removed + @added).map(event => event.at).sorted()
   times.dedup()
   times

@@ -60,7 +60,7 @@ pub table activity_after(kind: Kind) -> Activity? {
 
 // The order of a tour's events, as NOTES.md gives it. It's written apart from the tables above, so
 // that a slip in them can't change it too.
-spec fn may_come_after(previous: Kind, next: Kind) -> Bool {
+internal spec fn may_come_after(previous: Kind, next: Kind) -> Bool {
   match next {
     :on_duty => previous is :off_duty
     :tie_up => previous is :on_duty

@@ -207,6 +207,27 @@ pub fn correct<E>(
   correction: Correction,
   approve: fn(Ledger, Correction, Ledger) fails E,
 ) -> Ledger {
+  // A correction is one record, so the log has all of it or none. It's written only once the rules
+  // have accepted it.
+  claim wal.BlockingLog.append.calls.size <= 1
+  claim before wal.BlockingLog.append(_, saved) {
+    last Ledger.corrected(_, made) returned _ and saved == bytes.encode(Record.correction(made))
+  }
+
+  // It's acknowledged only once all that's new in it is on disk, and from the ledger that the next
+  // replay will give.
+  claim if succeeds {
+    last Ledger.uncorrected_part(before, correction) returned part
+      and if part.crew.is_empty() {
+        identical(result, before) and wal.BlockingLog.append never called
+      } else {
+        is_extended(before, :correction(part), result)
+          and wal.BlockingLog.append(record: bytes.encode(Record.correction(part))) returned _
+      }
+  }
+
+  claim if succeeds { tally.save(record_count: 1 + result.changes.size) returned _ }
+
   check_exists(folder)
   _lock = lock(folder)
   var replayed: Ledger? = none

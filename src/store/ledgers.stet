@@ -37,6 +37,34 @@ pub type Ledger {
   }
   claim @change_count == @changes.size
 
+  // Nothing is erased. An event counts as often as it was recorded or added, less each time that a
+  // correction on the list removed it.
+  claim every member: Member {
+    every event: Event {
+      count_in(@timelines.get(member), event) + times_removed(@corrections, member, event)
+        == times_given(@changes, member, event)
+    }
+  }
+
+pub spec fn count_in(timeline: Timeline?, event: Event) -> Int {
+  if timeline is some(known) { known.count(event) } else { 0 }
+}
+
+pub spec fn times_removed(corrections: [Correction], member: Member, event: Event) -> Int {
+  corrections.sum(each => if each.crew.has(member) {
+    each.edits.removed.count_of(event)
+  } else {
+    0
+  })
+}
+
+pub spec fn times_given(changes: [Change], member: Member, event: Event) -> Int {
+  changes.sum(change => match change {
+    :entry(entry) => Int(entry.crew.has(member) and entry.event == event)
+    :correction(each) => if each.crew.has(member) { each.edits.added.count_of(event) } else { 0 }
+  })
+}
+
 pub spec fn timeline_from(changes: [Change], member: Member) -> Timeline? {
   change = changes.last() else return none
   before = timeline_from(changes[..changes.size - 1], member)
@@ -47,8 +75,24 @@ pub spec fn timeline_from(changes: [Change], member: Member) -> Timeline? {
   }
 }
 
+proof fn one_more_correction(changes: [Change], correction: Correction) {
+  claim every member: Member {
+    spec before = timeline_from(changes, member)
+    identical(
+      timeline_from(changes + [Change.correction(correction)], member),
+      if correction.crew.has(member) { with_edits(before, correction.edits) } else { before },
+    )
+  }
+}
+
 // This lets a claim speak of `Timeline.record`, which edits its argument.
 fn with_event(before: Timeline?, event: Event) -> Timeline? {
+  claim if result is not none {
+    every other: Event {
+      count_in(result, other) == count_in(before, other) + Int(other == event)
+    }
+  }
+
   var timeline = copy before else Timeline.new()
   timeline.record(event) catch _ { return none }
   timeline
@@ -56,6 +100,13 @@ fn with_event(before: Timeline?, event: Event) -> Timeline? {
 
 // Returns none if the member isn't in the ledger, or their timeline can't take the edits.
 fn with_edits(before: Timeline?, edits: Edits) -> Timeline? {
+  claim if result is not none {
+    every event: Event {
+      count_in(result, event) + edits.removed.count_of(event)
+        == count_in(before, event) + edits.added.count_of(event)
+    }
+  }
+
   timeline = try before
   if timeline.is_empty() { return none }
   timeline.edited(edits) catch _ { return none }
@@ -80,6 +131,12 @@ pub fn Ledger.latest(self, member: Member) -> Event? { (try @timelines.get(membe
 
 // Lists a member's corrections, oldest first. Returns none if they were never in the ledger.
 pub fn Ledger.corrections_of(self, member: Member) -> List<Correction>? {
+  claim if result is some(listed) {
+    identical(listed, @corrections.filter(each => each.crew.has(member)))
+  }
+
+  claim (result is none) == (@timelines.get(member) is none)
+
   if not @timelines.has(member) { return none }
   @corrections.filter(correction => correction.crew.has(member))
 }
@@ -170,9 +227,36 @@ pub spec fn Ledger.accepts_correction(self, correction: Correction) -> Bool {
 // New corrections and replayed ones both come through here. A refusal drops the ledger, so nobody
 // can see a crew that's half corrected.
 pub fn Ledger.corrected(take self, correction: Correction) -> Ledger fails CorrectionRefused {
+  claim succeeds == (old self).accepts_correction(correction)
+  claim if succeeds { is_extended(old self, :correction(correction), result) }
+  claim if succeeds {
+    identical(result.corrections, old @corrections + [correction])
+  }
+
+  // Each of the crew gets the edits, and nobody else is changed.
+  claim if succeeds {
+    every member: Member {
+      spec before = (old @timelines).get(member)
+      identical(
+        result.timelines.get(member),
+        if correction.crew.has(member) { with_edits(before, correction.edits) } else { before },
+      )
+    }
+  }
+
   for member in correction.crew {
-    if @timeline(member) is none { fail CorrectionRefused.unknown(member) }
-    timeline = @timelines.swap_remove(member) else panic("the member is in the ledger")
+    invariant every other: Member {
+      spec before = (old @timelines).get(other)
+      if correction.crew.has(other) and not _rest.has(other) {
+        @timelines.has(other)
+          and identical(@timelines.get(other), with_edits(before, correction.edits))
+      } else {
+        identical(@timelines.get(other), before)
+      }
+    }
+
+    timeline = @timelines.swap_remove(member) else fail CorrectionRefused.unknown(member)
+    if timeline.is_empty() { fail CorrectionRefused.unknown(member) }
     @timelines[member] = timeline.edited(correction.edits) catch misfit {
       fail CorrectionRefused.misfit(member, misfit)
     }
@@ -180,6 +264,19 @@ pub fn Ledger.corrected(take self, correction: Correction) -> Ledger fails Corre
     @just_corrected[member] = @corrections.size
   }
 
+  prove every member in correction.crew {
+    with_edits((old @timelines).get(member), correction.edits) is not none
+  }
+
+  prove every member: Member {
+    spec before = (old @timelines).get(member)
+    identical(
+      @timelines.get(member),
+      if correction.crew.has(member) { with_edits(before, correction.edits) } else { before },
+    )
+  }
+
+  proof one_more_correction(@changes, correction)
   @corrections.push(correction)
   @change_count += 1
   @changes = proof_only(@changes + [Change.correction(correction)])
@@ -193,6 +290,11 @@ fn Ledger.is_repeat(self, member: Member, correction: Correction) -> Bool {
 
 // Leaves out the members whose latest change has these very edits and this reason.
 pub fn Ledger.uncorrected_part(self, correction: Correction) -> Correction {
+  claim identical(result, Correction { ..correction, crew: result.crew })
+  claim every member: Member {
+    result.crew.has(member) == (correction.crew.has(member) and not @is_repeat(member, correction))
+  }
+
   var crew = copy correction.crew
   crew.retain(member => not @is_repeat(member, correction))
   Correction { ..correction, crew }
