@@ -6,11 +6,12 @@ import io
 import hours/calendar { Time, time_of }
 import hours/rest { Limits }
 import hours/timesheets { Event, Kind, Timesheet }
+import server/wal
 import store/journal
-import store/ledgers { Correction, CorrectionRefused, Entry, Refused }
+import store/ledgers { Correction, CorrectionRefused, Entry, Ledger, Refused }
 import store/members { Member }
 import store/tally
-import ./correction_doubts { find_correction_doubts }
+import ./correction_doubts { adds_no_long_tour, find_correction_doubts }
 import ./doubts { find_doubts }
 import ./options { Command, CorrectOptions, EventOptions }
 import ./reports
@@ -121,6 +122,14 @@ fn correct(folder: Path, crew: [Member], given: CorrectOptions) -> Text {
     any journal.correct(_, saved, _) returned _ {
       saved.crew == Set.of(crew) and saved.edits == given.edits() and saved.reason == given.reason
     }
+  }
+
+  // Without --force, nothing is written that leaves an event more than 12 hours past the tour
+  // limit, unless it was already so by at least as much.
+  claim before wal.BlockingLog.append(_, _) {
+    given.force
+      or (last Ledger.corrected(current, made) returned changed
+        and adds_no_long_tour(current, made.crew, changed))
   }
 
   correction = Correction {

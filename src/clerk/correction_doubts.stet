@@ -1,7 +1,9 @@
 // What a correction would leave that a clerk has to confirm with --force.
+part long_tour_proof
+
 import hours/calendar { Time, format_minutes, format_time }
 import hours/rest { Limits, rest_end }
-import hours/timelines { Timeline }
+import hours/timelines { Timeline, is_orderly }
 import hours/timesheets { Event }
 import store/ledgers { Correction, Ledger }
 import store/members { Member }
@@ -18,18 +20,30 @@ internal data CorrectionDoubt { member: Member, event: Event, concern: Concern }
 data Occurrence { event: Event, alike_before: Int }
 
 fn occurrence_at(events: [Event], index: Int) -> Occurrence {
+  proved require is_orderly(events), 0 <= index < events.size
+
+  claim result.event == events[index]
+  claim result.alike_before == events[..index].count_of(events[index])
+
+  proof times_never_fall(events)
   event = events[index]
   minute_start = events[..index].partition_point(other => other.at < event.at)
+  prove events[..minute_start].count_of(event) == 0
   Occurrence { event, alike_before: events[minute_start..index].count(other => other == event) }
 }
 
 // Finds each on-duty in required rest, with the rest's end, and each other event that's too far
 // past the tour limit, with the tour's length by then. In both cases a larger number is worse.
 fn find_overruns(limits: Limits, timeline: Timeline) -> Map<Occurrence, Int> {
+  claim has_long_tours(result, limits, timeline.listed(), timeline.listed().size)
+
   events = timeline.events()
   sheet = timeline.timesheet()
   var overruns = Map<Occurrence, Int>(), start = 0, call = 0, finished = 0
   for index, event in events {
+    invariant start == last_start(events[..index])
+    invariant has_long_tours(overruns, limits, events, index)
+
     if event.kind is :on_duty {
       start = event.at
       if event.at < call { overruns[occurrence_at(events, index)] = call }
@@ -46,12 +60,33 @@ fn find_overruns(limits: Limits, timeline: Timeline) -> Map<Occurrence, Int> {
   overruns
 }
 
+// Leaves out the events that were already in doubt by at least as much.
+fn worse_overruns(limits: Limits, before: Timeline, after: Timeline) -> Map<Occurrence, Int> {
+  claim if result.is_empty() {
+    has_no_new_long_tour(limits, before.listed(), after.listed())
+  }
+
+  known = find_overruns(limits, before)
+  var overruns = find_overruns(limits, after)
+  spec found = overruns
+  overruns.retain(
+    (occurrence, amount) => not (known.get(occurrence) is some(was) and was >= amount)
+  )
+  prove if overruns.is_empty() {
+    every occurrence, amount in found { known.get(occurrence) is some(was) and was >= amount }
+  }
+
+  overruns
+}
+
 // Lists every doubt that's new or worse, in tours that the correction doesn't name too.
 internal fn find_correction_doubts(
   before: Ledger,
   correction: Correction,
   after: Ledger,
 ) -> List<CorrectionDoubt> {
+  claim if result.is_empty() { adds_no_long_tour(before, correction.crew, after) }
+
   now = correction.made_at
   var doubts = List<CorrectionDoubt>()
   for member in correction.crew {
@@ -64,9 +99,7 @@ internal fn find_correction_doubts(
 
     was = before.timeline(member) else panic("only a member who is in the ledger is corrected")
     timeline = after.timeline(member) else continue
-    known = find_overruns(before.limits, was)
-    for occurrence, amount in find_overruns(after.limits, timeline) {
-      if known.get(occurrence) is some(earlier) and earlier >= amount { continue }
+    for occurrence, amount in worse_overruns(before.limits, was, timeline) {
       event = occurrence.event
       concern: Concern = if event.kind is :on_duty { :resting(amount) } else { :long_tour(amount) }
       doubts.push(CorrectionDoubt { member, event, concern })
