@@ -4,7 +4,7 @@ pub module
 import hours/calendar { Time }
 import hours/edits { Edits }
 import hours/rest { Limits }
-import hours/timelines { Misfit, Timeline }
+import hours/timelines { Misfit, Timeline, timesheet_from }
 import hours/timesheets { Event, Refusal, Timesheet, refusal_after }
 import ./members { Member }
 
@@ -125,7 +125,16 @@ pub fn Ledger.timeline(self, member: Member) -> read Timeline? {
 }
 
 // Works out a member's timesheet, which takes time for each of their events.
-pub fn Ledger.sheet(self, member: Member) -> Timesheet? { (try @timeline(member)).timesheet() }
+pub fn Ledger.sheet(self, member: Member) -> Timesheet? {
+  // It's what recording just the events that count now would give, and there's none without any.
+  claim match @timelines.get(member) {
+    some(timeline) if not timeline.is_empty() =>
+      result is not none and result == timesheet_from(timeline.listed())
+    else => result is none
+  }
+
+  (try @timeline(member)).timesheet()
+}
 
 pub fn Ledger.latest(self, member: Member) -> Event? { (try @timelines.get(member)).latest() }
 
