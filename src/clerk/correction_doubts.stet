@@ -25,7 +25,6 @@ fn occurrence_at(events: [Event], index: Int) -> Occurrence {
   claim result.event == events[index]
   claim result.alike_before == events[..index].count_of(events[index])
 
-  proof times_never_fall(events)
   event = events[index]
   minute_start = events[..index].partition_point(other => other.at < event.at)
   prove events[..minute_start].count_of(event) == 0

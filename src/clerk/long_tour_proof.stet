@@ -1,14 +1,6 @@
 // The terms and lemmas for the claim that no correction makes a very long tour without --force.
 part of correction_doubts
 
-proof fn times_never_fall(events: [Event]) {
-  require is_orderly(events)
-
-  claim every later in 0..events.size {
-    every earlier in 0..later { events[earlier].at <= events[later].at }
-  }
-}
-
 // When the last of the tours among these events began.
 spec fn last_start(events: [Event]) -> Time {
   event = events.last() else return 0

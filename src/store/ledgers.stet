@@ -75,6 +75,16 @@ pub spec fn timeline_from(changes: [Change], member: Member) -> Timeline? {
   }
 }
 
+proof fn one_more_entry(changes: [Change], entry: Entry) {
+  claim every member: Member {
+    spec before = timeline_from(changes, member)
+    identical(
+      timeline_from(changes + [Change.entry(entry)], member),
+      if entry.crew.has(member) { with_event(before, entry.event) } else { before },
+    )
+  }
+}
+
 proof fn one_more_correction(changes: [Change], correction: Correction) {
   claim every member: Member {
     spec before = timeline_from(changes, member)
@@ -207,6 +217,7 @@ pub fn Ledger.apply(edit self, entry: Entry) fails Refused {
     _ = @just_corrected.swap_remove(member)
   }
 
+  proof one_more_entry(@changes, entry)  // This makes the proof of the type's claims quicker.
   @change_count += 1
   @changes = proof_only(@changes + [Change.entry(entry)])
 }
