@@ -149,6 +149,12 @@ proof fn listing_is_orderly(timeline: Timeline) {
   first_minutes_are_orderly(timeline, timeline.minutes.entries().size)
 }
 
+proof fn listing_ends_with_latest(timeline: Timeline) {
+  claim timeline.listed().last() == timeline.latest()
+
+  first_minutes_are_orderly(timeline, timeline.minutes.entries().size)
+}
+
 proof fn counting_below(entries: [Minute], at: Time, count: Int) {
   require 0 <= count <= entries.size
   require every index in 0..count { entries[index].key < at }

@@ -36,7 +36,11 @@ pub fn Timeline.new() -> Timeline {
   Timeline { minutes: SortedMap.new() }
 }
 
-pub fn Timeline.is_empty(self) -> Bool { @minutes.is_empty() }
+pub fn Timeline.is_empty(self) -> Bool {
+  claim result == @listed().is_empty() by { listing_ends_with_latest(self) }
+
+  @minutes.is_empty()
+}
 
 fn last_event(minute: Minute) -> Event? { Event { kind: try minute.value.last(), at: minute.key } }
 
@@ -129,10 +133,12 @@ fn with_event(before: Timesheet, event: Event) -> Timesheet? {
 
 pub fn Timeline.timesheet(self) -> Timesheet {
   claim timesheet_from(@listed()) == result
+  claim result.latest == @latest() by { listing_ends_with_latest(self) }
 
   var sheet = Timesheet.new()
   for index, event in @events() {
     invariant timesheet_from(@listed()[..index]) == sheet
+    invariant sheet.latest == @listed()[..index].last()
 
     sheet.record(event) catch _ { panic("a timeline's events come in their turn") }
   }
