@@ -12,10 +12,13 @@ None.
 5. Nobody is said to be callable while on a tour, or before every rest that they're owed has ended.
 6. Replaying the journal gives the same totals and the same next-call times.
 7. Working all the time that's said to be left passes no limit, and one more minute would pass one.
-8. No event or correction takes a tour more than 12 hours past the tour limit without `--force`.
+8. No event, correction or merge takes a tour more than 12 hours past the tour limit without `--force`.
 9. After any corrections, a member's hours, history, rests and next call are exactly what they'd be if
    only the events that count now had been recorded. Nobody else's are changed.
 10. After a crash, a correction is there whole or not at all, and an acknowledged one is always there.
+11. After a merge, RIGHT's hours, history and next call are what they'd be if WRONG's events had been
+    recorded under RIGHT all along. No third member's are changed.
+12. After a crash, a merge is there for both IDs or for neither, and an acknowledged one is always there.
 
 ## Other rules
 - A new ledger has the limits of the US law for train crews (12 hours a tour, 276 a month, 10 of base
@@ -64,6 +67,17 @@ None.
   ledger, and is treated as an unknown ID, except that `corrections` still lists theirs.
 - `corrections` goes in the order that they were recorded, each with the clock's time when its command
   was given. Its removed events come before its added ones, each by time and then in a minute's order.
+- A merge is a correction for each ID, with one time and reason: WRONG loses all of the events that
+  count now, and RIGHT gains them. WRONG must be in the ledger, and RIGHT needn't be. Earlier
+  corrections stay under their own ID. Naming one ID twice, in either case, is a wrong command line.
+- RIGHT takes those events as it would from `correct`, with the same order in a minute, refusals and
+  doubts. So what was forced under WRONG needs `--force` again, and an event that both IDs have is
+  refused as out of its turn.
+- A merge with the same IDs and reason is acknowledged again in the same words, without `--force`, and
+  isn't recorded twice, unless either ID has had an event, a correction or another merge since. Two
+  `correct` commands that had the same effect don't count as that merge. But a `correct` with the
+  events and reason that a merge has just listed for a member is a repeat for them.
+- A merge's acknowledgment says that RIGHT is new if they had no events, even if they once had some.
 - A damaged record stops every command, and so does a journal with fewer records than the file
   `acknowledged` says. Deleting that file accepts the loss. Without it, as in a ledger from an earlier
   build, a lost end goes unnoticed. The next event or `init` writes it again.
