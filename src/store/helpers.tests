@@ -2,7 +2,7 @@ import hours/calendar { Time }
 import hours/edits { Edits }
 import hours/rest { Limits }
 import hours/timesheets { Event, Kind }
-import ./ledgers { Correction, Entry }
+import ./ledgers { Correction, Entry, Merge }
 import ./members { Member }
 
 pub const limits = Limits { tour: 720, month: 16_560, base_rest: 600 }
@@ -23,4 +23,8 @@ pub fn correction(
   reason: Str = "slip",
 ) -> Correction {
   Correction { crew: crew_of(crew), edits: Edits.new(removed, added), reason, made_at: 5000 }
+}
+
+pub fn merge_of(wrong: Str, right: Str, reason: Str = "slip") -> Merge {
+  Merge { wrong: member(wrong), right: member(right), reason, made_at: 5000 }
 }

@@ -9,14 +9,14 @@ import error
 import io
 import hours/rest { Limits }
 import server/wal
-import ./ledgers { Correction, Entry, Ledger, is_extended }
+import ./ledgers { Correction, Entry, Ledger, Merge, is_extended }
 import ./tally
 
 pub const log_name = "journal"
 const log_files: List<Text> = ["{log_name}.0", "{log_name}.1"]
 
 // The limits are the first record, so that a replay doesn't depend on anything outside the journal.
-pub type Record = created(Limits) | entry(Entry) | correction(Correction)
+pub type Record = created(Limits) | entry(Entry) | correction(Correction) | merge(Merge)
 
 pub Record is Bytes { is_saved = true }
 
@@ -41,6 +41,9 @@ fn replay(edit ledger: Ledger?, saved: [u8]) -> Bool {
       and if result {
         ledger is some(after) and is_extended(before, :correction(correction), after)
       }
+    (some(:merge(merge)), some(before)) => if result {
+      ledger is some(after) and is_extended(before, :merge(merge), after)
+    }
     else => not result
   }
 
@@ -57,6 +60,10 @@ fn replay(edit ledger: Ledger?, saved: [u8]) -> Bool {
     :correction(correction) => {
       current = ledger.take() else return false
       ledger = current.corrected(correction) catch _ { return false }
+    }
+    :merge(merge) => {
+      current = ledger.take() else return false
+      ledger = current.merged(merge) catch _ { return false }
     }
   }
 
@@ -244,4 +251,24 @@ pub fn correct<E>(
 
   update_tally(folder, ledger)
   ledger
+}
+
+// Returns the ledger with the merge made, once that's safely on disk. `approve` sees the correction
+// that adds the events, between the ledgers before and after, and can stop it by failing.
+pub fn merge<E>(
+  folder: Path,
+  given: Merge,
+  approve: fn(Ledger, Correction, Ledger) fails E,
+) -> Ledger {
+  check_exists(folder)
+  _lock = lock(folder)
+  var replayed: Ledger? = none
+  var log = open_log(folder, edit replayed)
+  ledger = take replayed else fail Problem.no_ledger
+
+  after = ledger.merged(given)
+  approve(ledger, after.corrections[after.corrections.size - 1], after)
+  log.append(bytes.encode(Record.merge(given)))
+  update_tally(folder, after)
+  after
 }

@@ -1,6 +1,6 @@
 import system { FakeDisk }
 import hours/timesheets { Event, Timesheet }
-import ./helpers { correction, entry, limits, member }
+import ./helpers { correction, entry, limits, member, merge_of }
 import ./ledgers { CorrectionRefused, Refused }
 import ./members { Member }
 
@@ -16,6 +16,10 @@ fn add(new_entry: Entry) -> Ledger {
 
 fn make(given: Correction) -> Ledger {
   correct("data", given, (_, _, _) => {})
+}
+
+fn make_merge(given: Merge) -> Ledger {
+  merge("data", given, (_, _, _) => {})
 }
 
 // A Ledger has no `==`, since one of its fields is only for proofs.
@@ -61,6 +65,24 @@ test "a correction that's refused, vetoed or repeated adds nothing" {
   expect load("data").corrections.size == 1
 }
 
+test "a replay gives the merged ledger, with the events that came after" {
+  create("data", limits)
+  _ = add(entry("anne", :on_duty, 100))
+  acknowledged = make_merge(merge_of("anne", "ann"))
+  expect contents(acknowledged) == contents(load("data"))
+  expect contents(add(entry("ann", :off_duty, 900))) == contents(load("data"))
+  expect load("data").sheet(member("ann"))?.finished[0].on_duty == 800
+  expect load("data").corrections == acknowledged.corrections
+}
+
+test "a merge that's refused or vetoed adds nothing" {
+  create("data", limits)
+  before = contents(add(entry("ann anne", :on_duty, 100)))
+  expect make_merge(merge_of("anne", "ann")) fails CorrectionRefused.misfit(_, _)
+  expect merge("data", merge_of("anne", "cy"), (_, _, _) => fail Vetoed {}) fails Vetoed {}
+  expect contents(load("data")) == before
+}
+
 test "a ledger keeps its first limits" {
   create("data", limits)
   create("data", limits)
@@ -79,6 +101,7 @@ test "a journal that breaks the rules is reported as damaged" {
   on_duty = bytes.encode(Record.entry(entry("ann", :on_duty, 100)))
   removal = bytes.encode(Record.correction(correction("ann", [start])))
   stray_release = Record.correction(correction("ann", [], [Event { kind: :off_duty, at: 99 }]))
+  merged = bytes.encode(Record.merge(merge_of("ann", "bob")))
   histories: List<List<List<u8>>> = [
     [on_duty],
     [created, created],
@@ -88,9 +111,12 @@ test "a journal that breaks the rules is reported as damaged" {
     [created, removal],
     [created, on_duty, removal, removal],
     [created, on_duty, bytes.encode(stray_release)],
+    [merged],
+    [created, on_duty, merged, merged],
+    [created, bytes.encode(Record.entry(entry("ann bob", :on_duty, 100))), merged],
   ]
   var log = wal.open_blocking("data", log_name, _ => true)
-  for saved in histories[each(0..8)] { log.append(saved) }
+  for saved in histories[each(0..11)] { log.append(saved) }
   expect load("data") fails error.Error { cause: :damaged, .. }
 }
 

@@ -14,7 +14,10 @@ pub data Entry { crew: Set<Member>, event: Event }
 // Edits to the record of a whole crew, which are made for all of them or for none.
 pub data Correction { crew: Set<Member>, edits: Edits, reason: Text, made_at: Time }
 
-pub type Change = entry(Entry) | correction(Correction)
+// Gives `right` all of the events that count for `wrong` when it's made.
+pub data Merge { wrong: Member, right: Member, reason: Text, made_at: Time } where wrong != right
+
+pub type Change = entry(Entry) | correction(Correction) | merge(Merge)
 
 pub data Refused { member: Member, reason: Refusal }
 pub type CorrectionRefused = unknown(Member) | misfit(Member, Misfit)
@@ -24,6 +27,8 @@ pub type Ledger {
 
   // Someone whose events were all removed has an empty timeline, and is out of the ledger.
   pub readonly timelines: Map<Member, Timeline> = Map(),
+
+  // A merge is two of these: a removal for the wrong ID, and then an addition for the right one.
   pub readonly corrections: List<Correction> = [],
 
   // For each member whose latest change is a correction, its index in `corrections`
@@ -31,7 +36,8 @@ pub type Ledger {
   pub readonly change_count: Int = 0,
   pub readonly changes: ProofOnly<List<Change>> = proof_only([]),  // All that were made, in order
 }
-  // A timeline has each change that named its member, and depends on nothing else.
+  // A timeline has each change that named its member, with the events that any merge brought, and
+  // depends on nothing else.
   claim every member: Member {
     identical(@timelines.get(member), timeline_from(@changes, member))
   }
@@ -59,18 +65,26 @@ pub spec fn times_removed(corrections: [Correction], member: Member, event: Even
 }
 
 pub spec fn times_given(changes: [Change], member: Member, event: Event) -> Int {
-  changes.sum(change => match change {
+  change = changes.last() else return 0
+  earlier = changes[..changes.size - 1]
+  times_given(earlier, member, event) + match change {
     :entry(entry) => Int(entry.crew.has(member) and entry.event == event)
-    :correction(each) => if each.crew.has(member) { each.edits.added.count_of(event) } else { 0 }
-  })
+    :correction(each) if each.crew.has(member) => each.edits.added.count_of(event)
+    :merge(merge) if merge.right == member => count_in(timeline_from(earlier, merge.wrong), event)
+    else => 0
+  }
 }
 
 pub spec fn timeline_from(changes: [Change], member: Member) -> Timeline? {
   change = changes.last() else return none
-  before = timeline_from(changes[..changes.size - 1], member)
+  earlier = changes[..changes.size - 1]
+  before = timeline_from(earlier, member)
   match change {
     :entry(entry) if entry.crew.has(member) => with_event(before, entry.event)
     :correction(correction) if correction.crew.has(member) => with_edits(before, correction.edits)
+    :merge(merge) if merge.wrong == member => Timeline.new()
+    :merge(merge) if merge.right == member =>
+      with_events_of(before, timeline_from(earlier, merge.wrong))
     else => before
   }
 }
@@ -120,6 +134,14 @@ fn with_edits(before: Timeline?, edits: Edits) -> Timeline? {
   timeline = try before
   if timeline.is_empty() { return none }
   timeline.edited(edits) catch _ { return none }
+}
+
+// Returns none if `wrong` isn't in the ledger, or `right` can't take its events.
+fn with_events_of(right: Timeline?, wrong: Timeline?) -> Timeline? {
+  source = try wrong
+  if source.is_empty() { return none }
+  timeline = copy right else Timeline.new()
+  timeline.edited(Edits.new([], source.events())) catch _ { return none }
 }
 
 pub fn Ledger.new(limits: Limits) -> Ledger {
@@ -318,4 +340,31 @@ pub fn Ledger.uncorrected_part(self, correction: Correction) -> Correction {
   var crew = copy correction.crew
   crew.retain(member => not @is_repeat(member, correction))
   Correction { ..correction, crew }
+}
+
+fn Merge.correction(self, member: Member, take edits: Edits) -> Correction {
+  Correction { crew: Set.of([member]), edits, reason: @reason, made_at: @made_at }
+}
+
+// New merges and replayed ones both come through here. A refusal drops the ledger, so nobody can
+// see a merge that's half made.
+pub fn Ledger.merged(take self, merge: Merge) -> Ledger fails CorrectionRefused {
+  source = @timeline(merge.wrong) else fail CorrectionRefused.unknown(merge.wrong)
+  events = source.events()
+  removal = merge.correction(merge.wrong, Edits.new(events, []))
+  addition = merge.correction(merge.right, Edits.new([], events))
+
+  @timelines[merge.wrong] = Timeline.new()
+  timeline = @timelines.swap_remove(merge.right) else Timeline.new()
+  @timelines[merge.right] = timeline.edited(addition.edits) catch misfit {
+    fail CorrectionRefused.misfit(merge.right, misfit)
+  }
+
+  @just_corrected[merge.wrong] = @corrections.size
+  @corrections.push(removal)
+  @just_corrected[merge.right] = @corrections.size
+  @corrections.push(addition)
+  @change_count += 1
+  @changes = proof_only(@changes + [Change.merge(merge)])
+  self
 }

@@ -1,4 +1,4 @@
-import ./helpers { correction, entry, limits, member }
+import ./helpers { correction, entry, limits, member, merge_of }
 
 test "each crew member's events are ordered apart from the others'" {
   var ledger = Ledger.new(limits)
@@ -64,4 +64,41 @@ test "a correction is a repeat only for those who have had no event or correctio
   ledger.apply(entry("ann", :tie_up, 200))
   ledger = ledger.corrected(correction("bob", [], [Event { kind: :tie_up, at: 200 }]))
   expect ledger.uncorrected_part(moved) == correction("ann bob", [start], [earlier_start])
+}
+
+fn Ledger.add_tour(edit self, crew: Str, from: Time, until: Time) {
+  @apply(entry(crew, :on_duty, from))
+  @apply(entry(crew, :off_duty, until))
+}
+
+fn Ledger.times(self, id: Str) -> List<Time> {
+  timeline = @timeline(member(id)) else return []
+  timeline.events().map(event => event.at)
+}
+
+test "a merge puts the wrong ID's events among the right one's, and changes nobody else" {
+  var ledger = Ledger.new(limits)
+  ledger.add_tour("ann bob", 10, 20)
+  ledger.add_tour("anne bob", 30, 40)
+  ledger.add_tour("ann", 50, 60)
+  ledger.apply(entry("anne", :on_duty, 70))
+  ledger = ledger.merged(merge_of("anne", "ann"))
+  expect ledger.times("ann") == [10, 20, 30, 40, 50, 60, 70]
+  expect ledger.times("bob") == [10, 20, 30, 40]
+  expect ledger.timeline(member("anne")) is none
+}
+
+test "a merge is listed for both IDs, and earlier corrections stay under their own" {
+  moved = correction("anne", [start], [earlier_start])
+  ledger = on_duty("anne").corrected(moved).merged(merge_of("anne", "ann"))
+  expect ledger.corrections_of(member("anne")) == [moved, correction("anne", [earlier_start])]
+  expect ledger.corrections_of(member("ann")) == [correction("ann", [], [earlier_start])]
+  expect ledger.uncorrected_part(moved) == moved
+}
+
+test "a merge needs the wrong ID to be in the ledger, and its events to fit" {
+  ledger = on_duty("ann anne gone").corrected(correction("gone", [start]))
+  expect ledger.merged(merge_of(each("gone", "never"), "ann")) fails CorrectionRefused.unknown(_)
+  expect ledger.merged(merge_of("anne", "ann")) fails CorrectionRefused.misfit(_, _)
+  expect ledger.merged(merge_of("anne", "gone")).times("gone") == [100]
 }

@@ -35,8 +35,9 @@ proof fn equal_changes_agree(a: [Change], b: [Change]) {
   }
 }
 
-// Offers any changes to a new ledger, and gives `replay` the bytes that `create`, `commit` and
-// `correct` write for those that are accepted. Nothing calls this. It's here for its claim.
+// Offers any changes to a new ledger, and gives `replay` the bytes that `create`, `commit`,
+// `correct` and `merge` write for those that are accepted. Nothing calls this. It's here for its
+// claim.
 pub fn replay_agrees(limits: Limits, offered: [Change]) -> ProofOnly<Bool> {
   claim result
 
@@ -55,6 +56,10 @@ pub fn replay_agrees(limits: Limits, offered: [Change]) -> ProofOnly<Bool> {
       :correction(correction) => {
         live = (copy live).corrected(correction) catch _ { continue }
         Record.correction(correction)
+      }
+      :merge(merge) => {
+        live = (copy live).merged(merge) catch _ { continue }
+        Record.merge(merge)
       }
     }
 
