@@ -264,11 +264,15 @@ pub fn merge<E>(
   _lock = lock(folder)
   var replayed: Ledger? = none
   var log = open_log(folder, edit replayed)
-  ledger = take replayed else fail Problem.no_ledger
+  var ledger = take replayed else fail Problem.no_ledger
 
-  after = ledger.merged(given)
-  approve(ledger, after.corrections[after.corrections.size - 1], after)
-  log.append(bytes.encode(Record.merge(given)))
-  update_tally(folder, after)
-  after
+  if ledger.just_merged(given) is none {
+    after = ledger.merged(given)
+    approve(ledger, after.corrections[after.corrections.size - 1], after)
+    log.append(bytes.encode(Record.merge(given)))
+    ledger = after
+  }
+
+  update_tally(folder, ledger)
+  ledger
 }

@@ -83,6 +83,15 @@ test "a merge that's refused or vetoed adds nothing" {
   expect contents(load("data")) == before
 }
 
+test "a repeated merge needs no approval, and adds nothing" {
+  create("data", limits)
+  _ = add(entry("anne", :on_duty, 100))
+  first = make_merge(merge_of("anne", "ann"))
+  again = merge("data", merge_of("anne", "ann"), (_, _, _) => fail Vetoed {})
+  expect contents(again) == contents(first)
+  expect load("data").change_count == 2
+}
+
 test "a ledger keeps its first limits" {
   create("data", limits)
   create("data", limits)

@@ -22,6 +22,9 @@ pub type Change = entry(Entry) | correction(Correction) | merge(Merge)
 pub data Refused { member: Member, reason: Refusal }
 pub type CorrectionRefused = unknown(Member) | misfit(Member, Misfit)
 
+// `addition` is the index in the ledger's `corrections` of the one that the right ID was given.
+pub data MergeOutcome { addition: Int, is_right_new: Bool }
+
 pub type Ledger {
   pub readonly limits: Limits,
 
@@ -33,6 +36,9 @@ pub type Ledger {
 
   // For each member whose latest change is a correction, its index in `corrections`
   just_corrected: Map<Member, Int> = Map(),
+
+  // The latest merge of each wrong ID
+  merges: Map<Member, MergeOutcome> = Map(),
   pub readonly change_count: Int = 0,
   pub readonly changes: ProofOnly<List<Change>> = proof_only([]),  // All that were made, in order
 }
@@ -356,6 +362,7 @@ pub fn Ledger.merged(take self, merge: Merge) -> Ledger fails CorrectionRefused 
 
   @timelines[merge.wrong] = Timeline.new()
   timeline = @timelines.swap_remove(merge.right) else Timeline.new()
+  is_right_new = timeline.is_empty()
   @timelines[merge.right] = timeline.edited(addition.edits) catch misfit {
     fail CorrectionRefused.misfit(merge.right, misfit)
   }
@@ -363,8 +370,17 @@ pub fn Ledger.merged(take self, merge: Merge) -> Ledger fails CorrectionRefused 
   @just_corrected[merge.wrong] = @corrections.size
   @corrections.push(removal)
   @just_corrected[merge.right] = @corrections.size
+  @merges[merge.wrong] = MergeOutcome { addition: @corrections.size, is_right_new }
   @corrections.push(addition)
   @change_count += 1
   @changes = proof_only(@changes + [Change.merge(merge)])
   self
+}
+
+// Returns none unless a merge with these IDs and this reason is the latest change to both of them.
+pub fn Ledger.just_merged(self, merge: Merge) -> MergeOutcome? {
+  outcome = try @merges.get(merge.wrong)
+  is_latest = @just_corrected.get(merge.right) == outcome.addition
+    and @just_corrected.get(merge.wrong) == outcome.addition - 1
+  if is_latest and @corrections[outcome.addition].reason == merge.reason { outcome } else { none }
 }

@@ -102,3 +102,30 @@ test "a merge needs the wrong ID to be in the ledger, and its events to fit" {
   expect ledger.merged(merge_of("anne", "ann")) fails CorrectionRefused.misfit(_, _)
   expect ledger.merged(merge_of("anne", "gone")).times("gone") == [100]
 }
+
+test "a merge is a repeat only with the same IDs and reason, and nothing since for either" {
+  merge = merge_of("anne", "ann")
+  var ledger = on_duty("anne bob").merged(merge)
+  ledger.apply(entry("bob", :off_duty, 200))
+  expect ledger.just_merged(Merge { ..merge, made_at: 6000 })?.is_right_new == true
+  for other in [merge_of("anne", "ann", "Slip"), merge_of("ann", "anne"), merge_of("anne", "bob")] {
+    expect ledger.just_merged(other) is none
+  }
+
+  match each(0..4) {
+    0 => ledger.apply(entry("ann", :tie_up, 200))
+    1 => ledger.apply(entry("anne", :on_duty, 200))
+    2 => ledger = ledger.corrected(correction("ann", [start], [earlier_start]))
+    else => ledger = ledger.merged(merge_of("ann", "anne"))
+  }
+
+  expect ledger.just_merged(merge) is none
+}
+
+test "two corrections with a merge's effect aren't that merge" {
+  var ledger = Ledger.new(limits)
+  ledger.add_tour("ann", 10, 20)
+  ledger.apply(entry("anne", :on_duty, 100))
+  ledger = ledger.corrected(correction("anne", [start])).corrected(correction("ann", [], [start]))
+  expect ledger.just_merged(merge_of("anne", "ann")) is none
+}
