@@ -14,18 +14,30 @@ import store/journal
 import store/ledgers { Ledger }
 import store/tally
 
-// No event or correction is acknowledged until the store has said that it's on disk.
+// No event, correction or merge is acknowledged until the store has said that it's on disk.
 claim before wording.acknowledgment(_, _, _) { journal.record returned _ }
-claim before reports.correction_acknowledgment(_, _, _) { journal.correct returned _ }
 
-// A ledger only changes by a replay, a commit or a correction, which the proof of replay covers.
+claim before reports.correction_acknowledgment(_, _, _) {
+  journal.correct returned _ or journal.merge returned _
+}
+
+// A ledger only changes by a replay, a commit, a correction or a merge, which the proof of replay
+// covers.
 claim never uses Ledger.apply except [journal.replay, journal.commit]
 claim never uses Ledger.corrected except [journal.replay, journal.correct]
-claim never uses wal.BlockingLog.append except [journal.create, journal.commit, journal.correct]
+claim never uses Ledger.merged except [journal.replay, journal.merge]
 
-// Every event and correction comes through a function that asks for --force.
+claim never uses wal.BlockingLog.append except [
+  journal.create,
+  journal.commit,
+  journal.correct,
+  journal.merge,
+]
+
+// Every event, correction and merge comes through a function that asks for --force.
 claim never uses journal.commit except [commands.record]
 claim never uses journal.correct except [commands.correct]
+claim never uses journal.merge except [commands.merge]
 
 // The journal is only ever added to. A checkpoint or a removal would break this.
 claim never uses files except [

@@ -8,12 +8,12 @@ import hours/rest { Limits }
 import hours/timesheets { Event, Kind, Timesheet }
 import server/wal
 import store/journal
-import store/ledgers { Correction, CorrectionRefused, Entry, Ledger, Refused }
+import store/ledgers { Correction, CorrectionRefused, Entry, Ledger, Merge, Refused }
 import store/members { Member }
 import store/tally
 import ./correction_doubts { adds_no_long_tour, find_correction_doubts }
 import ./doubts { find_doubts }
-import ./options { Command, CorrectOptions, EventOptions }
+import ./options { Command, CorrectOptions, EventOptions, MergeOptions }
 import ./reports
 import ./wording
 
@@ -58,6 +58,7 @@ fn dispatch(folder: Path, command: Command) -> Text {
     :transport_end(crew, given) => record(folder, crew, :transport_end, given)
     :off_duty(crew, given) => record(folder, crew, :off_duty, given)
     :correct(crew, given) => correct(folder, crew, given)
+    :merge(given) => merge(folder, given)
     :hours(member, given) => hours(folder, member, given.at?.time)
     :next_call(member) => {
       (limits, sheet) = look_up(folder, member)
@@ -115,6 +116,11 @@ fn record(folder: Path, crew: [Member], kind: Kind, given: EventOptions) -> Text
   text
 }
 
+fn refuse_if_doubted(before: Ledger, correction: Correction, after: Ledger) {
+  doubts = find_correction_doubts(before, correction, after)
+  if not doubts.is_empty() { fail needs_force(doubts.map(doubt => doubt.describe())) }
+}
+
 fn correct(folder: Path, crew: [Member], given: CorrectOptions) -> Text {
   // What's acknowledged is what the store was given: these edits and this reason, for all of the
   // crew.
@@ -140,9 +146,7 @@ fn correct(folder: Path, crew: [Member], given: CorrectOptions) -> Text {
   }
 
   ledger = journal.correct(folder, correction, (before, uncorrected, after) => {
-    if given.force { return }
-    doubts = find_correction_doubts(before, uncorrected, after)
-    if not doubts.is_empty() { fail needs_force(doubts.map(doubt => doubt.describe())) }
+    if not given.force { refuse_if_doubted(before, uncorrected, after) }
   })
 
   var text = ""
@@ -150,6 +154,22 @@ fn correct(folder: Path, crew: [Member], given: CorrectOptions) -> Text {
     text.add(reports.correction_acknowledgment(ledger.limits, member, ledger.sheet(member)))
   }
 
+  text
+}
+
+fn merge(folder: Path, given: MergeOptions) -> Text {
+  request = Merge { wrong: given.wrong, right: given.right, reason: given.reason, made_at: now() }
+  ledger = journal.merge(folder, request, (before, addition, after) => {
+    if not given.force { refuse_if_doubted(before, addition, after) }
+  })
+
+  var text = ""
+  for member in [given.wrong, given.right] {
+    text.add(reports.correction_acknowledgment(ledger.limits, member, ledger.sheet(member)))
+  }
+
+  outcome = ledger.just_merged(request) else panic("the merge was just made")
+  if outcome.is_right_new { text.add(wording.newcomer_line(given.right)) }
   text
 }
 

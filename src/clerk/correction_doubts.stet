@@ -96,7 +96,8 @@ internal fn find_correction_doubts(
       }
     }
 
-    was = before.timeline(member) else panic("only a member who is in the ledger is corrected")
+    // A merge may add events for someone who has none.
+    was = before.timeline(member) else Timeline.new()
     timeline = after.timeline(member) else continue
     for occurrence, amount in worse_overruns(before.limits, was, timeline) {
       event = occurrence.event

@@ -48,8 +48,8 @@ spec fn has_no_new_long_tour(limits: Limits, before: [Event], after: [Event]) ->
 internal spec fn adds_no_long_tour(before: Ledger, crew: Set<Member>, after: Ledger) -> Bool {
   every member in crew {
     if after.timeline(member) is some(timeline) {
-      before.timeline(member) is some(was)
-        and has_no_new_long_tour(before.limits, was.listed(), timeline.listed())
+      spec was = before.timeline(member) else Timeline.new()
+      has_no_new_long_tour(before.limits, was.listed(), timeline.listed())
     }
   }
 }

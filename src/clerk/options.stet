@@ -22,6 +22,7 @@ pub type Command =
   | transport_end(crew: Crew, EventOptions)    // record that their ride ended
   | off_duty(crew: Crew, EventOptions)         // record their final release
   | correct(crew: Crew, CorrectOptions)        // remove wrong events, and add the right ones
+  | merge(MergeOptions)                        // give a mistyped ID's events to the right one
   | hours(member: Member, HoursOptions)        // show how much time a crew member has left
   | next_call(member: Member)                  // show when they may next be called
   | history(member: Member)                    // list their finished tours, and each month's totals
@@ -50,6 +51,13 @@ pub data CorrectOptions {
   where not (remove.is_empty() and add.is_empty()), "name an event with --remove or --add",
     Set.of(remove + add).size == remove.size + add.size, "an event is named twice"
 
+pub data MergeOptions {
+  wrong: Member,   // the mistyped ID, which leaves the ledger
+  right: Member,   // the ID that gets its events
+  reason: Reason,  // why, for the list of corrections
+  force: Bool,     // allow a future time, a rest cut short or a very long tour
+} where wrong != right, "an ID is named twice"
+
 pub type Reason = Text
   where not it.is_blank(), "can't be blank",
     not it.char_list().any(c => c.is_unsafe_to_print()), "can't have control characters"
@@ -76,6 +84,10 @@ pub CorrectOptions is cli.Cli {
   remove as "--remove EVENT"
   add as "--add EVENT"
   reason as "--reason TEXT"
+}
+
+pub MergeOptions is cli.Cli {
+  wrong as "WRONG", right as "RIGHT", reason as "--reason TEXT"
 }
 
 pub HoursOptions is cli.Cli { at as "--at TIME" }

@@ -58,14 +58,14 @@ internal fn describe_correction_refusal(refused: CorrectionRefused) -> Text {
   }
 }
 
+internal fn newcomer_line(member: Member) -> Text { "  {member} is new to the ledger\n" }
+
 // Confirms the member's latest event. After a release, it also sums up the tour. A first event is
 // pointed out, since the ID may be mistyped.
 internal fn acknowledgment(limits: Limits, member: Member, sheet: Timesheet) -> Text {
   event = sheet.latest else panic("an event was just recorded")
   var text = "{member} {what_happened(event.kind)} at {format_time(event.at)}\n"
-  if event.kind is :on_duty and sheet.finished.is_empty() {
-    text.add("  {member} is new to the ledger\n")
-  }
+  if event.kind is :on_duty and sheet.finished.is_empty() { text.add(newcomer_line(member)) }
 
   if next_call(limits, sheet) is some(call) and sheet.finished.last() is some(tour) {
     rest = required_rest(limits, sheet, sheet.finished.size - 1)
