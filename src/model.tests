@@ -50,8 +50,9 @@ data Person {
   minutes: List<WorkedMinute> = [],
   releases: List<Release> = [],
   callable_at: Int = 0,
-  corrections: List<Text> = [],  // The lines that `corrections` prints
-  latest_correction: Text = "",  // Its lines, if nothing has happened since
+  corrections: List<Text> = [],        // The lines that `corrections` prints
+  latest_correction: Text = "",        // Its lines, if nothing has happened since
+  latest_merge: (Text, Text)? = none,  // Its command and its reply, if nothing has happened since
 }
 
 fn stamp(minute: Int) -> Text {
@@ -129,6 +130,7 @@ fn Person.record(edit self, verb: Verb, at: Int) {
   @last_verb = verb
   @events.push((verb, at))
   @latest_correction = ""
+  @latest_merge = none
   if verb is :on_duty { @started_at = at }
   if verb is not :off_duty { return }
 
@@ -230,8 +232,12 @@ fn take_step(edit people: [Person], step: Step, stretch: Int) {
     :again => (lead.last_verb, lead.last_at else 0)
   }
 
+  record(edit people, members, verb, at, step.force)
+}
+
+fn record(edit people: [Person], members: [Int], verb: Verb, at: Int, force: Bool) {
   ids = members.map(member => people[member].id).join(" ")
-  flag = if step.force { " --force" } else { "" }
+  flag = if force { " --force" } else { "" }
   result = run_command("{verb.word} {ids} --at {stamp(at)}{flag}")
   affected = members.filter(member => not people[member].has(verb, at))
   if affected.any(member => not people[member].accepts(verb, at)) {
@@ -240,7 +246,7 @@ fn take_step(edit people: [Person], step: Step, stretch: Int) {
   }
 
   warnings = affected.flat_map(member => people[member].warnings(verb, at))
-  if not warnings.is_empty() and not step.force {
+  if not warnings.is_empty() and not force {
     expect (result.exit_code, result.stdout) == (1, "")
     expect result.stderr == "tieup: {warnings.join("; ")} (use --force to record it anyway)\n"
     return
@@ -316,9 +322,13 @@ fn Person.overrun(self, verb: Verb, at: Int) -> Int {
 data Unfit { id: Text, words: Text }
 data Noted { verb: Verb, at: Int, overrun: Int }
 
+fn Person.known(self) -> Person {
+  if @events.is_empty() { fail Unfit { id: @id, words: "isn't in the ledger" } }
+  self
+}
+
 // Edits the list of events, in which each remembers its own overrun.
 fn Person.edited_events(self, request: Request) -> List<Noted> {
-  if @events.is_empty() { fail Unfit { id: @id, words: "isn't in the ledger" } }
   var notes = List<Noted>(), replayed = Person { id: @id }
   for (verb, at) in @events {
     notes.push(Noted { verb, at, overrun: replayed.overrun(verb, at) })
@@ -375,7 +385,7 @@ fn correct(edit people: List<Person>, crew: Crew, request: Request, force: Bool)
   var after = copy people, warnings = List<Text>()
   for member in crew.members() {
     if people[member].latest_correction == request.lines().join(" ") { continue }
-    after[member] = people[member].corrected(request, edit warnings) catch unfit {
+    after[member] = people[member].known().corrected(request, edit warnings) catch unfit {
       expect (result.exit_code, result.stdout) == (1, "")
       expect result.stderr.contains(unfit.id) and result.stderr.contains(unfit.words)
       return
@@ -396,6 +406,45 @@ fn correct(edit people: List<Person>, crew: Crew, request: Request, force: Bool)
 fn Person.correction_reply(self) -> Text {
   call = if @events.is_empty() { "{@id} isn't in the ledger" } else { @next_call() }
   "{@id}'s record is corrected\n  {call}\n"
+}
+
+fn merge(edit people: List<Person>, wrong: Int, right: Int, force: Bool) {
+  command = "merge {people[wrong].id} {people[right].id} --reason slip"
+  result = run_command(if force { "{command} --force" } else { command })
+  if wrong == right {
+    expect (result.exit_code, result.stdout) == (2, "")
+    return
+  }
+
+  if people[wrong].latest_merge is some((earlier, reply))
+      and earlier == command
+      and people[right].latest_merge == people[wrong].latest_merge {
+    expect (result.exit_code, result.stdout) == (0, reply)
+    return
+  }
+
+  events = people[wrong].events
+  var after = copy people, warnings = List<Text>()
+  {
+    after[wrong] = people[wrong].known().corrected(Request { removed: events }, edit warnings)
+    after[right] = people[right].corrected(Request { added: events }, edit warnings)
+  } catch unfit {
+    expect (result.exit_code, result.stdout) == (1, "")
+    expect result.stderr.contains(unfit.id) and result.stderr.contains(unfit.words)
+    return
+  }
+
+  if not warnings.is_empty() and not force {
+    expect (result.exit_code, result.stdout) == (1, "")
+    expect result.stderr == "tieup: {warnings.join("; ")} (use --force to record it anyway)\n"
+    return
+  }
+
+  var reply = after[wrong].correction_reply() + after[right].correction_reply()
+  if people[right].events.is_empty() { reply.add("  {people[right].id} is new to the ledger\n") }
+  expect (result.exit_code, result.stdout) == (0, reply)
+  for member in [wrong, right] { after[member].latest_merge = (command, reply) }
+  people = after
 }
 
 // Returns the lines that a question prints, without the padding between columns.
@@ -431,13 +480,19 @@ fn compare_with_model(steps: [Step], stretch: Int = 1) -> List<Person> {
   compare_turns(steps.map(step => Turn.step(step)), stretch)
 }
 
+fn with_small_limits(scene: fn()) {
+  scenarios.run(main.main, autostart: false, () => {
+    limits = "--tour-limit {length(tour_limit)} --month-limit {length(month_limit)}"
+    expect run_command("init {limits} --base-rest {length(base_rest)}").exit_code == 0
+    scene()
+  })
+}
+
 // Takes the turns with a power cut after each, and then asks about both people, named or not.
 // Each gap is multiplied by `stretch`.
 fn compare_turns(turns: [Turn], stretch: Int) -> List<Person> {
   var people: List<Person> = [Person { id: "ANN" }, Person { id: "BOB" }]
-  scenarios.run(main.main, autostart: false, () => {
-    limits = "--tour-limit {length(tour_limit)} --month-limit {length(month_limit)}"
-    expect run_command("init {limits} --base-rest {length(base_rest)}").exit_code == 0
+  with_small_limits(() => {
     var request = Request { added: [(:on_duty, 0)] }
     for turn in turns {
       match turn {
@@ -520,6 +575,61 @@ test "the model agrees about corrections, among later events" (turns: [Turn; 12]
   })
 
   _ = compare_turns(start + turns, if is_slow { 9 } else { 1 })
+}
+
+type Who = Int where 0 <= it <= 2
+
+// A tour starts after everyone's latest event, so that the tours of two IDs can often be merged.
+type MergeTurn =
+  | tour(Who, gap: Gap, duty: Gap, limbo: Gap)
+  | step(Step)
+  | fix(Fix)
+  | merge(wrong: Who, right: Who, force: Bool)
+  | repeat_merge
+
+fn add_tour(edit people: [Person], who: Who, gaps: [(Verb, Int)]) {
+  var at = people.filter_map(person => person.last_at).max() else 0
+  for (verb, gap) in gaps {
+    at += gap
+    record(edit people, [who], verb, at, force: true)
+  }
+}
+
+// ANN and BOB start with alternate tours, which only pass the monthly limit once they're merged.
+test "the model agrees about merges among three IDs" (turns: [MergeTurn; 12], is_slow: Bool)
+    with scenarios {
+  set_time_limit(120s)
+  stretch = if is_slow { 9 } else { 1 }
+  var people: List<Person> = [Person { id: "ANN" }, Person { id: "BOB" }, Person { id: "CY" }]
+  with_small_limits(() => {
+    for who in [0, 1, 0] {
+      add_tour(edit people, who, [(:on_duty, 30), (:off_duty, 55)])
+    }
+
+    var latest = (1, 0)
+    for turn in turns {
+      match turn {
+        :tour(who, gap, duty, limbo) => add_tour(edit people, who, [
+          (:on_duty, gap),
+          (:tie_up, duty * stretch),
+          (:off_duty, limbo * stretch),
+        ])
+        :step(step) => take_step(edit people, step, stretch)
+        :fix(fix) => {
+          request = request_for(people[fix.crew.members()[0]].events, fix.slip, stretch)
+          correct(edit people, fix.crew, request, fix.force)
+        }
+        :merge(wrong, right, force) => {
+          latest = (wrong, right)
+          merge(edit people, wrong, right, force)
+        }
+        :repeat_merge => merge(edit people, latest.0, latest.1, false)
+      }
+
+      scenarios.power_loss()
+      for person in people { check_answers(person) }
+    }
+  })
 }
 
 data Move { choice: u8, is_a_minute_later: Bool }
