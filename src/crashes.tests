@@ -12,10 +12,13 @@ const reads: List<Text> = [
   "events bob",
   "corrections ann",
   "corrections bob",
+  "corrections cy",
 ]
 
 const late_start = "correct ann bob --remove on-duty@2020-01-04T06:00Z "
   + "--add on-duty@2020-01-04T07:00Z --reason late"
+
+const mistyped_id = "merge bob cy --reason mistyped"
 
 // A recovery may copy the journal from one file to the other, so it's compared by what `reads`
 // show.
@@ -58,6 +61,12 @@ test "whatever fails, a correction is made whole and once, or not at all" with s
   })
 }
 
+test "whatever fails, a merge is made once for both IDs, or for neither" with scenarios {
+  with_crew_on_duty(() => {
+    check_all_or_nothing(mistyped_id, reads: reads, ignored_files: journal_files)
+  })
+}
+
 test "an event whose acknowledgment is lost is kept, and can be repeated" with scenarios {
   with_crew_on_duty(() => {
     release = "off-duty ann --at 2020-01-04T19:00Z"
@@ -85,6 +94,7 @@ table Concurrent | arguments: Str {
   other_crew     | "on-duty cy --at 2020-01-04T08:00Z"
   correction     | late_start
   rival          | "correct bob --remove on-duty@2020-01-04T06:00Z --reason absent"
+  merge          | mistyped_id
   question       | "next-call ann"
 }
 

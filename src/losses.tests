@@ -56,6 +56,16 @@ test "so does one that has lost an acknowledged correction" with scenarios {
   })
 }
 
+test "so does one that has lost an acknowledged merge" with scenarios {
+  with_ann_on_tour(() => {
+    merge = "merge ann anne --reason slip"
+    expect run_command(merge).exit_code == 0
+    lose_last_event()
+    result = run_command(each("events ann", "events anne", merge))
+    expect result.exit_code == 3 and result.stderr.contains("has 4 of 5")
+  })
+}
+
 test "a journal with a file missing isn't taken for no ledger" with scenarios {
   with_ann_on_tour(() => {
     scenarios.remove_file(each("data/journal.0", "data/journal.1"))

@@ -50,6 +50,13 @@ test "a journal from before there were corrections can be corrected" with scenar
   })
 }
 
+test "a journal from before there were merges can have one" with scenarios {
+  with_saved_journal(() => {
+    _ = output_of("merge ann anne --reason renamed")
+    expect output_of("history anne") == history
+  })
+}
+
 const corrected_records: [u8] = embed "golden/corrected/journal.0"
 const corrected_spare: [u8] = embed "golden/corrected/journal.1"
 
@@ -62,6 +69,26 @@ test "an earlier build's corrections give the record that they gave then" with s
     expect run_command("events anne").exit_code == 1
     expect output_of("corrections anne")
       == "2027-01-07T14:35Z mistyped ID\n  removed on-duty@2020-01-04T06:00Z\n"
+  })
+}
+
+const merged_records: [u8] = embed "golden/merged/journal.0"
+const merged_spare: [u8] = embed "golden/merged/journal.1"
+
+// The journal doesn't list the events that were moved, so each build has to find the same ones.
+test "an earlier build's merge gives the record that it gave then" with scenarios {
+  scenarios.run(main.main, autostart: false, () => {
+    scenarios.write_file("data/journal.0", merged_records)
+    scenarios.write_file("data/journal.1", merged_spare)
+    expect output_of("events ann")
+      == "on-duty@2020-01-04T06:00Z\noff-duty@2020-01-04T19:25Z\non-duty@2020-01-06T06:00Z\n"
+    expect run_command("events anne").exit_code == 1
+    expect output_of("corrections anne") == """
+      2027-01-07T15:26Z mistyped ID
+        removed on-duty@2020-01-04T06:00Z
+        removed off-duty@2020-01-04T19:25Z
+
+      """
   })
 }
 

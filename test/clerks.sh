@@ -49,3 +49,20 @@ for member in a b c d; do
   "$PROGRAM" history "$member" | grep -F '2020-01   95h00m  17h30m   112h30m'
   test "$("$PROGRAM" corrections "$member" | wc -l)" -eq 12
 done
+
+# Four clerks each merge a mistyped ID into the same new one, and repeat a command that was killed.
+for day in 1 2 3 4; do
+  "$PROGRAM" on-duty "typo$day" --at "2020-01-0${day}T00:00Z"
+  "$PROGRAM" off-duty "typo$day" --at "2020-01-0${day}T08:00Z"
+done
+
+for day in 1 2 3 4; do
+  record "0.00$day" merge "typo$day" e --reason mistyped > "log.$day" 2>&1 &
+done
+wait
+
+"$PROGRAM" history e | grep -F '2020-01   32h00m  0h00m    32h00m'
+test "$("$PROGRAM" corrections e | wc -l)" -eq 12
+for day in 1 2 3 4; do
+  test "$("$PROGRAM" corrections "typo$day" | grep -c removed)" -eq 2
+done
