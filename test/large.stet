@@ -1,5 +1,5 @@
 // Builds ten years of a 100-person railroad's journal, and runs each kind of command on it. Then it
-// gives as many events to one member, which is the worst case for a correction.
+// gives as many events to one member, which is the worst case for a correction or a merge.
 import bytes
 import error
 import exec
@@ -90,6 +90,8 @@ fn main() {
     "E98 may next be called at 2019-12-25T08:20Z",
   )
 
+  check_output("{program} merge e97 new --reason renamed", "NEW may next be called at 2019-12-25")
+
   // This is the longest tour that the calendar still has room for.
   check_output("{program} off-duty e0 --at 9999-12-31T23:59Z --force", "after the year 9999")
   check_output("{program} history e0", "9999-12")
@@ -103,4 +105,13 @@ fn main() {
   check_output("{program} --data data/one history e0", "2010-01-01T12:40Z   12h40m    0h00m")
   check_output("{program} --data data/one events e0", "off-duty@3008-")
   check_output("{program} --data data/one corrections e0", " none\n  removed tie-up@2010-01-01")
+
+  // Most of these events are in the future. The second is a repeat, which replays the first.
+  check_output("{program} --data data/one merge e0 new --reason renamed --force", "NEW is new")
+  check_output("{program} --data data/one merge e0 new --reason renamed", "NEW is new")
+  check_output("{program} --data data/one on-duty typo --at 2009-01-01T00:00Z", "TYPO is new")
+  check_output("{program} --data data/one off-duty typo --at 2009-01-01T08:00Z", "on duty 8h00m")
+  check_output("{program} --data data/one merge typo new --reason slip", "called at 3008-")
+  check_output("{program} --data data/one history new", "2010-01-01T12:40Z   12h40m    0h00m")
+  check_output("{program} --data data/one corrections e0", "removed off-duty@3008-")
 }
