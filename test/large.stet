@@ -10,11 +10,12 @@ import hours/rest { Limits }
 import hours/timesheets { Event, Kind }
 import server/wal
 import store/journal { Record }
-import store/ledgers { Correction, Entry }
+import store/ledgers { Correction, Entry, Merge }
 import store/members { Member }
 
 const tour_count = 250_000
 const correction_count = 5_000
+const merge_count = 5_000
 const minutes_between_tours = 35 * 60
 
 const tour: List<(Kind, Int)> = [
@@ -30,18 +31,20 @@ fn event_in(tour_index: Int, kind: Kind, offset: Int) -> Event {
   Event { kind, at: first + tour_index * minutes_between_tours + offset }
 }
 
-fn crew_of(number: Int) -> Set<Member> {
-  Set.of([Member.read("E{number}") else panic("not an ID")])
+fn id_of(number: Int) -> Member { Member.read("E{number}") else panic("not an ID") }
+
+fn crew_of(number: Int) -> Set<Member> { Set.of([id_of(number)]) }
+
+fn write_tour(number: Int, tour_index: Int) {
+  for (kind, offset) in tour {
+    entry = Entry { crew: crew_of(number), event: event_in(tour_index, kind, offset) }
+    _ = wal.write(bytes.encode(Record.entry(entry)))
+  }
 }
 
 fn write_records(staff: Int) {
   for index in 0..tour_count / staff {
-    for number in 0..staff {
-      for (kind, offset) in tour {
-        entry = Entry { crew: crew_of(number), event: event_in(index, kind, offset) }
-        _ = wal.write(bytes.encode(Record.entry(entry)))
-      }
-    }
+    for number in 0..staff { write_tour(number, index) }
   }
 
   // Each takes the ride out of one of the oldest tours, and moves its tie-up.
@@ -55,6 +58,19 @@ fn write_records(staff: Int) {
     }
 
     _ = wal.write(bytes.encode(Record.correction(correction)))
+  }
+
+  // Each brings a tour that's older than all the rest, from an ID of its own.
+  for count in 0..merge_count {
+    write_tour(staff + count, -1 - count / staff)
+    merge = Merge {
+      wrong: id_of(staff + count),
+      right: id_of(count % staff),
+      reason: "mistyped",
+      made_at: event_in(0, :on_duty, 0).at,
+    }
+
+    _ = wal.write(bytes.encode(Record.merge(merge)))
   }
 }
 
@@ -109,8 +125,8 @@ fn main() {
   // Most of these events are in the future. The second is a repeat, which replays the first.
   check_output("{program} --data data/one merge e0 new --reason renamed --force", "NEW is new")
   check_output("{program} --data data/one merge e0 new --reason renamed", "NEW is new")
-  check_output("{program} --data data/one on-duty typo --at 2009-01-01T00:00Z", "TYPO is new")
-  check_output("{program} --data data/one off-duty typo --at 2009-01-01T08:00Z", "on duty 8h00m")
+  check_output("{program} --data data/one on-duty typo --at 1980-01-01T00:00Z", "TYPO is new")
+  check_output("{program} --data data/one off-duty typo --at 1980-01-01T08:00Z", "on duty 8h00m")
   check_output("{program} --data data/one merge typo new --reason slip", "called at 3008-")
   check_output("{program} --data data/one history new", "2010-01-01T12:40Z   12h40m    0h00m")
   check_output("{program} --data data/one corrections e0", "removed off-duty@3008-")
