@@ -158,6 +158,21 @@ fn correct(folder: Path, crew: [Member], given: CorrectOptions) -> Text {
 }
 
 fn merge(folder: Path, given: MergeOptions) -> Text {
+  // What's acknowledged is what the store was given: these IDs, this way round, and this reason.
+  claim if succeeds {
+    any journal.merge(_, saved, _) returned _ {
+      saved.wrong == given.wrong and saved.right == given.right and saved.reason == given.reason
+    }
+  }
+
+  // Without --force, nothing is written that leaves an event more than 12 hours past the tour
+  // limit, unless it was already so by at least as much under the right ID.
+  claim before wal.BlockingLog.append(_, _) {
+    given.force
+      or (last Ledger.merged(current, _) returned changed
+        and adds_no_long_tour(current, Set.of([given.right]), changed))
+  }
+
   request = Merge { wrong: given.wrong, right: given.right, reason: given.reason, made_at: now() }
   ledger = journal.merge(folder, request, (before, addition, after) => {
     if not given.force { refuse_if_doubted(before, addition, after) }

@@ -41,9 +41,10 @@ fn replay(edit ledger: Ledger?, saved: [u8]) -> Bool {
       and if result {
         ledger is some(after) and is_extended(before, :correction(correction), after)
       }
-    (some(:merge(merge)), some(before)) => if result {
-      ledger is some(after) and is_extended(before, :merge(merge), after)
-    }
+    (some(:merge(merge)), some(before)) => result == before.accepts_merge(merge)
+      and if result {
+        ledger is some(after) and is_extended(before, :merge(merge), after)
+      }
     else => not result
   }
 
@@ -260,6 +261,27 @@ pub fn merge<E>(
   given: Merge,
   approve: fn(Ledger, Correction, Ledger) fails E,
 ) -> Ledger {
+  // A merge is one record, so the log has it for both IDs or for neither. It's written only once
+  // the rules have accepted it.
+  claim wal.BlockingLog.append.calls.size <= 1
+  claim before wal.BlockingLog.append(_, saved) {
+    Ledger.merged(merge: given) returned _ and saved == bytes.encode(Record.merge(given))
+  }
+
+  // Unless it's a repeat, it's acknowledged only once it's on disk, and from the ledger that the
+  // next replay will give.
+  claim if succeeds {
+    last Ledger.just_merged(before, given) returned outcome
+      and if outcome is none {
+        is_extended(before, :merge(given), result)
+          and wal.BlockingLog.append(record: bytes.encode(Record.merge(given))) returned _
+      } else {
+        identical(result, before) and wal.BlockingLog.append never called
+      }
+  }
+
+  claim if succeeds { tally.save(record_count: 1 + result.changes.size) returned _ }
+
   check_exists(folder)
   _lock = lock(folder)
   var replayed: Ledger? = none

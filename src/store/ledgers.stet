@@ -103,6 +103,14 @@ proof fn one_more_entry(changes: [Change], entry: Entry) {
       if entry.crew.has(member) { with_event(before, entry.event) } else { before },
     )
   }
+
+  claim every member: Member {
+    every event: Event {
+      times_given(changes + [Change.entry(entry)], member, event)
+        == times_given(changes, member, event)
+          + Int(entry.crew.has(member) and entry.event == event)
+    }
+  }
 }
 
 proof fn one_more_correction(changes: [Change], correction: Correction) {
@@ -112,6 +120,30 @@ proof fn one_more_correction(changes: [Change], correction: Correction) {
       timeline_from(changes + [Change.correction(correction)], member),
       if correction.crew.has(member) { with_edits(before, correction.edits) } else { before },
     )
+  }
+}
+
+proof fn one_more_merge(changes: [Change], merge: Merge) {
+  spec after = changes + [Change.merge(merge)]
+  spec source = timeline_from(changes, merge.wrong)
+  claim identical(timeline_from(after, merge.wrong), some(Timeline.new()))
+  claim identical(
+    timeline_from(after, merge.right),
+    with_events_of(timeline_from(changes, merge.right), source),
+  )
+
+  claim every other: Member {
+    other == merge.wrong
+      or other == merge.right
+      or identical(timeline_from(after, other), timeline_from(changes, other))
+  }
+
+  claim every member: Member {
+    every event: Event {
+      times_given(after, member, event)
+        == times_given(changes, member, event)
+          + if member == merge.right { count_in(source, event) } else { 0 }
+    }
   }
 }
 
@@ -144,6 +176,12 @@ fn with_edits(before: Timeline?, edits: Edits) -> Timeline? {
 
 // Returns none if `wrong` isn't in the ledger, or `right` can't take its events.
 fn with_events_of(right: Timeline?, wrong: Timeline?) -> Timeline? {
+  claim if result is not none {
+    every event: Event {
+      count_in(result, event) == count_in(right, event) + count_in(wrong, event)
+    }
+  }
+
   source = try wrong
   if source.is_empty() { return none }
   timeline = copy right else Timeline.new()
@@ -352,9 +390,70 @@ fn Merge.correction(self, member: Member, take edits: Edits) -> Correction {
   Correction { crew: Set.of([member]), edits, reason: @reason, made_at: @made_at }
 }
 
+pub spec fn Merge.is_listed_as(
+  self,
+  listed: Correction,
+  member: Member,
+  removed: [Event],
+  added: [Event],
+) -> Bool {
+  listed.crew == Set.of([member])
+    and listed.reason == @reason
+    and listed.made_at == @made_at
+    and is_permutation(listed.edits.removed, removed)
+    and is_permutation(listed.edits.added, added)
+}
+
+// Whether the wrong ID is in the ledger, and the right one's timeline can take its events.
+pub spec fn Ledger.accepts_merge(self, merge: Merge) -> Bool {
+  with_events_of(@timelines.get(merge.right), @timelines.get(merge.wrong)) is not none
+}
+
 // New merges and replayed ones both come through here. A refusal drops the ledger, so nobody can
 // see a merge that's half made.
 pub fn Ledger.merged(take self, merge: Merge) -> Ledger fails CorrectionRefused {
+  spec wrong = (old @timelines).get(merge.wrong)
+  spec right = (old @timelines).get(merge.right)
+  claim succeeds == (old self).accepts_merge(merge)
+  claim if succeeds { is_extended(old self, :merge(merge), result) }
+
+  // The right ID takes the events as it would from a correction, and nobody else is changed.
+  claim if succeeds {
+    identical(result.timelines.get(merge.right), with_events_of(right, wrong))
+  }
+
+  claim if succeeds {
+    every other: Member {
+      other == merge.wrong
+        or other == merge.right
+        or identical(result.timelines.get(other), (old @timelines).get(other))
+    }
+  }
+
+  // No event is lost, doubled or left behind.
+  claim if succeeds {
+    every event: Event {
+      count_in(result.timelines.get(merge.right), event)
+          == count_in(right, event) + count_in(wrong, event)
+        and count_in(result.timelines.get(merge.wrong), event) == 0
+    }
+  }
+
+  // Each ID gains one correction, which lists just those events.
+  claim if succeeds {
+    spec size = (old @corrections).size
+    result.corrections.size == size + 2
+      and identical(result.corrections[..size], old @corrections)
+      and wrong is some(source)
+      and merge.is_listed_as(result.corrections[size], merge.wrong, source.listed(), [])
+      and merge.is_listed_as(result.corrections[size + 1], merge.right, [], source.listed())
+  }
+
+  // It's now a repeat, and the right ID is called new exactly if it wasn't in the ledger.
+  claim if succeeds {
+    result.just_merged(merge)?.is_right_new == ((old self).timeline(merge.right) is none)
+  }
+
   source = @timeline(merge.wrong) else fail CorrectionRefused.unknown(merge.wrong)
   events = source.events()
   removal = merge.correction(merge.wrong, Edits.new(events, []))
@@ -367,6 +466,7 @@ pub fn Ledger.merged(take self, merge: Merge) -> Ledger fails CorrectionRefused 
     fail CorrectionRefused.misfit(merge.right, misfit)
   }
 
+  proof one_more_merge(@changes, merge)
   @just_corrected[merge.wrong] = @corrections.size
   @corrections.push(removal)
   @just_corrected[merge.right] = @corrections.size

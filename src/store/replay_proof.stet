@@ -43,7 +43,8 @@ pub fn replay_agrees(limits: Limits, offered: [Change]) -> ProofOnly<Bool> {
 
   var live = Ledger.new(limits), replayed: Ledger? = none
   if not replay(edit replayed, bytes.encode(Record.created(limits))) { return proof_only(false) }
-  for change in offered {
+  for index, change in offered {
+    invariant live.changes.size <= index
     invariant replayed is some(again)
       and has_same_record(live, again)
       and live.changes == again.changes
