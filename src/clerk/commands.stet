@@ -175,6 +175,7 @@ fn merge(folder: Path, given: MergeOptions) -> Text {
 
   request = Merge { wrong: given.wrong, right: given.right, reason: given.reason, made_at: now() }
   ledger = journal.merge(folder, request, (before, addition, after) => {
+    prove addition.crew == Set.of([given.right])  // This makes the proof above steadier.
     if not given.force { refuse_if_doubted(before, addition, after) }
   })
 
