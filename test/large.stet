@@ -3,6 +3,7 @@
 import bytes
 import error
 import exec
+import system { Setting }
 import tasks
 import hours/calendar { parse_time }
 import hours/edits { Edits }
@@ -91,6 +92,24 @@ fn check_output(command: Command, expected: Str) {
   if not output.contains(expected) { fail error.other("expected {expected}, but got {output}") }
 }
 
+// Asks without a pause, as a call board would, until it's canceled or a question fails.
+fn run_call_board(program: Setting) {
+  _ = tasks.map_index(6, number => {
+    loop { _ = exec.output("{program} next-call e{number}") }
+  }) catch e {
+    if not tasks.is_canceled() { Log.line("a question failed: {e}") }
+  }
+}
+
+fn check_changes_among_questions(program: Setting) {
+  _ = tasks.sleep(1s)
+  check_output("{program} on-duty w1 --at 2020-01-07T06:00Z", "W1 went on duty")
+  _ = tasks.sleep(1s)
+  check_output("{program} correct w1 --add tie-up@2020-01-07T07:00Z --reason late", "W1's record")
+  _ = tasks.sleep(1s)
+  check_output("{program} merge w1 w2 --reason slip", "W2 is new")
+}
+
 fn main() {
   fill_journal("data", staff: 100)
   program = Env.get("PROGRAM") else fail error.other("PROGRAM isn't set")
@@ -107,6 +126,7 @@ fn main() {
   )
 
   check_output("{program} merge e97 new --reason renamed", "NEW may next be called at 2019-12-25")
+  tasks.cancel_when(() => check_changes_among_questions(program), () => run_call_board(program))
 
   // This is the longest tour that the calendar still has room for.
   check_output("{program} off-duty e0 --at 9999-12-31T23:59Z --force", "after the year 9999")
