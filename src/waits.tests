@@ -1,0 +1,68 @@
+// Commands that have to wait for their turn at the ledger.
+import tasks
+import server/scenarios { run_command }
+import ./helpers { output_of, with_ledger }
+
+table Change | arguments: Str {
+  init       | "init"
+  event      | "off-duty ann --at 2020-01-04T16:00Z"
+  correction | "correct ann --add tie-up@2020-01-04T15:00Z --reason late"
+  merge      | "merge bob cy --reason mistyped"
+}
+
+type Question = hours | next_call | history | events | corrections
+type Delay = Int where 0 <= it <= 1000
+
+// A call board, which starts after some milliseconds and then asks without a pause.
+data Board { question: Question, delay: Delay }
+
+// With no tally, a question syncs both of the journal's files, so on this disk it takes a second.
+fn with_slow_questions(scene: fn()) {
+  with_ledger(() => {
+    _ = output_of("on-duty ann bob --at 2020-01-04T06:00Z")
+    scenarios.remove_file("data/acknowledged")
+    scenarios.set_disk_fault(:slow(500ms))
+    scene()
+  })
+}
+
+fn Board.ask_for(self, time: Duration) {
+  end = Clock.monotonic() + time
+  _ = tasks.sleep(Duration.from_ms(@delay))
+  while Clock.monotonic() < end {
+    _ = output_of("{@question.name.replace("_", "-")} ann")
+    _ = tasks.sleep(10ms)
+  }
+}
+
+fn time_taken(work: fn()) -> Duration {
+  started = Clock.monotonic()
+  work()
+  Clock.monotonic() - started
+}
+
+test "a change waits only for the questions that had begun" (change: Change, boards: [Board; 4])
+    with scenarios {
+  var alone = 0s
+  with_slow_questions(() => {
+    alone = time_taken(() => { _ = output_of(change.arguments) })
+  })
+
+  with_slow_questions(() => {
+    (taken, _) = tasks.all(
+      () => {
+        _ = tasks.sleep(2s)
+        time_taken(() => { _ = output_of(change.arguments) })
+      },
+      () => tasks.map(boards, board => board.ask_for(alone + 6s)),
+    )
+
+    expect taken < alone + 1.5s
+  })
+}
+
+test "questions run side by side" with scenarios {
+  with_slow_questions(() => {
+    expect 1s <= time_taken(() => { _ = tasks.map_index(6, _ => output_of("next-call ann")) }) < 2s
+  })
+}
