@@ -19,6 +19,7 @@ None.
 11. After a merge, RIGHT's hours, history and next call are what they'd be if WRONG's events had been
     recorded under RIGHT all along. No third member's are changed.
 12. After a crash, a merge is there for both IDs or for neither, and an acknowledged one is always there.
+13. However many questions keep coming, an event, a correction or a merge gets its turn.
 
 ## Other rules
 - A new ledger has the limits of the US law for train crews (12 hours a tour, 276 a month, 10 of base
@@ -83,4 +84,8 @@ None.
   build, a lost end goes unnoticed. The next event or `init` writes it again.
 - The journal is two files, of which one is a spare. If either is deleted, questions say so. The next
   event or `init` replaces a missing spare, but reports damage if it's the records that are gone.
+- Questions run side by side. While a change waits for those that have begun, new ones wait for it,
+  even if it's suspended. Changes that wait together get their turns in no set order.
+- A change that has to wait makes the empty file `waiting`, and leaves it. It's only ever locked, and
+  is no part of the ledger. A question makes no file.
 - Even with no crash, about one event in 16 has the journal copied to its spare, which needs the room.

@@ -42,6 +42,7 @@ claim never uses journal.merge except [commands.merge]
 // The journal is only ever added to. A checkpoint or a removal would break this.
 claim never uses files except [
   files.read,
+  io.File.lock,
   io.lock,
   io.make_folders,
   io.sync,

@@ -66,3 +66,15 @@ test "questions run side by side" with scenarios {
     expect 1s <= time_taken(() => { _ = tasks.map_index(6, _ => output_of("next-call ann")) }) < 2s
   })
 }
+
+test "a change that's killed as it waits holds nobody up" with scenarios {
+  with_slow_questions(() => {
+    first = scenarios.start_command("next-call ann")
+    change = scenarios.start_command(Change.event.arguments)
+    expect change.wait_for_exit(500ms) is none
+    change.signal(:kill)
+    expect output_of("next-call ann") == "ANN is on a tour, and can't be called\n"
+    expect first.exit_code() == 0
+    _ = output_of(Change.event.arguments)
+  })
+}

@@ -11,6 +11,7 @@ import hours/rest { Limits }
 import server/wal
 import ./ledgers { Correction, Entry, Ledger, Merge, is_extended }
 import ./tally
+import ./turns
 
 pub const log_name = "journal"
 const log_files: List<Text> = ["{log_name}.0", "{log_name}.1"]
@@ -71,9 +72,6 @@ fn replay(edit ledger: Ledger?, saved: [u8]) -> Bool {
   true
 }
 
-// The log refuses to open while another run has it, so runs wait for their turn at this lock first.
-fn lock(folder: Path, shared: Bool = false) -> io.Lock { io.lock("{folder}/", shared: shared) }
-
 // Opening a log that isn't there would create one, even in a folder that was named by mistake.
 fn check_exists(folder: Path) {
   if not tally.exists(folder) and not log_files.any(name => io.exists("{folder}/{name}")) {
@@ -114,7 +112,7 @@ pub fn create(folder: Path, limits: Limits) {
   claim if succeeds { wal.BlockingLog.append never failed }
 
   io.make_folders(folder)
-  _lock = lock(folder)
+  _lock = turns.wait_to_change(folder)
   var existing: Ledger? = none
   var log = open_log(folder, edit existing)
   match existing {
@@ -128,7 +126,7 @@ pub fn create(folder: Path, limits: Limits) {
 // Replays the journal without changing it.
 pub fn load(folder: Path) -> Ledger {
   check_exists(folder)
-  _lock = lock(folder, shared: true)
+  _lock = turns.wait_to_read(folder)
   var replayed: Ledger? = none
   wal.read(
     folder,
@@ -176,7 +174,7 @@ pub fn record<E>(folder: Path, entry: Entry, approve: fn(Ledger, Entry) fails E)
   claim if succeeds { tally.save(record_count: 1 + result.changes.size) returned _ }
 
   check_exists(folder)
-  _lock = lock(folder)
+  _lock = turns.wait_to_change(folder)
   var replayed: Ledger? = none
   var log = open_log(folder, edit replayed)
   var ledger = take replayed else fail Problem.no_ledger
@@ -237,7 +235,7 @@ pub fn correct<E>(
   claim if succeeds { tally.save(record_count: 1 + result.changes.size) returned _ }
 
   check_exists(folder)
-  _lock = lock(folder)
+  _lock = turns.wait_to_change(folder)
   var replayed: Ledger? = none
   var log = open_log(folder, edit replayed)
   var ledger = take replayed else fail Problem.no_ledger
@@ -283,7 +281,7 @@ pub fn merge<E>(
   claim if succeeds { tally.save(record_count: 1 + result.changes.size) returned _ }
 
   check_exists(folder)
-  _lock = lock(folder)
+  _lock = turns.wait_to_change(folder)
   var replayed: Ledger? = none
   var log = open_log(folder, edit replayed)
   var ledger = take replayed else fail Problem.no_ledger
