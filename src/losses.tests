@@ -21,15 +21,14 @@ fn contents(path: Str) -> List<u8> {
   scenarios.read_file_bytes(path) else panic("there's no such file")
 }
 
-// Cuts the journal in the middle of its last record. A recovery moves the records to the other
-// file.
-fn lose_last_event() {
-  path = if contents("data/journal.0").contains("ANN") {
-    "data/journal.0"
-  } else {
-    "data/journal.1"
-  }
+// A recovery moves the records to the other file.
+fn records_file() -> Text {
+  if contents("data/journal.0").contains("ANN") { "data/journal.0" } else { "data/journal.1" }
+}
 
+// Cuts the journal in the middle of its last record.
+fn lose_last_event() {
+  path = records_file()
   saved = contents(path)
   last_id = saved.find_last('A') else panic("ANN wasn't saved")
   scenarios.write_file(path, saved[..last_id])
@@ -63,6 +62,19 @@ test "so does one that has lost an acknowledged merge" with scenarios {
     lose_last_event()
     result = run_command(each("events ann", "events anne", merge))
     expect result.exit_code == 3 and result.stderr.contains("has 4 of 5")
+  })
+}
+
+test "putting back a cut file mends the ledger, though a command was tried on it" with scenarios {
+  with_ann_on_tour(() => {
+    path = records_file()
+    whole = contents(path)
+    lose_last_event()
+    result = run_command("tie-up ann --at 2020-01-06T07:00Z")
+    expect result.exit_code == 3 and result.stderr.contains("has 3 of 4")
+
+    scenarios.write_file(path, whole)
+    expect run_command("next-call ann").stdout == "ANN is on a tour, and can't be called\n"
   })
 }
 
