@@ -1,5 +1,6 @@
 // A ledger whose files were cut short, wiped or deleted, as by a bad copy or a bad disk.
 import file_details
+import io
 import server/scenarios { run_command }
 import ./main
 
@@ -133,6 +134,59 @@ test "nor does losing either file, or both" with scenarios {
 
     check_whole_or_stopped()
   })
+}
+
+// What a bad copy does to one of the journal's files. A position wraps around the bytes in use.
+type Fate = kept | removed | harmed(Harm, at: u8)
+
+fn Fate.befall(self, path: Str) {
+  saved = contents(path)
+  used = saved.find_last_where(byte => byte != 0) else panic("the file is blank")
+  match self {
+    :kept => {}
+    :removed => scenarios.remove_file(path)
+    :harmed(harm, at) => scenarios.write_file(path, harmed(saved, harm, Int(at) % (used + 1)))
+  }
+}
+
+fn ledger_files() -> List<(Text, List<u8>)> {
+  names = scenarios.main_host().run_function(() => {
+    io.list_names("data") catch _ { panic("there's no ledger") }
+  })
+
+  names.map(name => (name, contents("data/{name}")))
+}
+
+const each_kind_of_command: List<Text> = [
+  "next-call ann",
+  "tie-up ann --at 2020-01-06T07:00Z",
+  "correct ann --remove on-duty@2020-01-06T06:00Z --reason slip",
+  "merge ann anne --reason slip",
+  "init",
+]
+
+fn check_left_alone_if_stopped(fates: [Fate; 2], has_lost_power: Bool) {
+  with_ann_on_tour(() => {
+    if has_lost_power { scenarios.power_loss() }
+    for index, fate in fates { fate.befall("data/journal.{index}") }
+    for command in each_kind_of_command {
+      before = ledger_files()
+      if run_command(command).exit_code == 3 { expect ledger_files() == before }
+    }
+  })
+}
+
+test "a command that's stopped by harm to the journal leaves every file as it was" (
+  fates: [Fate; 2],
+  has_lost_power: Bool,
+) with scenarios {
+  check_left_alone_if_stopped(fates, has_lost_power)
+}
+
+// Drawn fates needn't include these. A copy that goes by name and stops short has no second file.
+test "so does one on a copy that stopped short" with scenarios {
+  first: Fate = each(:removed, :harmed(:cut_from, 0), :harmed(:cut_from, 100))
+  check_left_alone_if_stopped([first, each(:kept, :removed, :harmed(:cut_from, 0))], false)
 }
 
 test "deleting the tally accepts a loss, and the next event starts a new one" with scenarios {
