@@ -20,6 +20,7 @@ None.
     recorded under RIGHT all along. No third member's are changed.
 12. After a crash, a merge is there for both IDs or for neither, and an acknowledged one is always there.
 13. However many questions keep coming, an event, a correction or a merge gets its turn.
+14. A command that reports lost records changes none of the ledger's files.
 
 ## Other rules
 - A new ledger has the limits of the US law for train crews (12 hours a tour, 276 a month, 10 of base

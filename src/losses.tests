@@ -201,6 +201,21 @@ test "deleting the tally accepts a loss, and the next event starts a new one" wi
   })
 }
 
+test "an event replaces a missing spare, whichever file that is" with scenarios {
+  with_ann_on_tour(() => {
+    spare = each("data/journal.0", "data/journal.1")
+    if records_file() == spare {
+      lose_last_event()
+      scenarios.remove_file("data/acknowledged")
+      expect run_command(events[2]).exit_code == 0
+    }
+
+    scenarios.remove_file(spare)
+    expect run_command("on-duty cy").exit_code == 0
+    expect run_command("next-call ann").stdout == "ANN is on a tour, and can't be called\n"
+  })
+}
+
 test "a tally that can't be read is reported" with scenarios {
   with_ann_on_tour(() => {
     scenarios.write_file("data/acknowledged", each("", "four\n"))

@@ -39,6 +39,9 @@ claim never uses journal.commit except [commands.record]
 claim never uses journal.correct except [commands.correct]
 claim never uses journal.merge except [commands.merge]
 
+// The log isn't opened, and so isn't recovered, until it's known to have all that was acknowledged.
+claim before wal.open_blocking(_, _, _) { journal.check_nothing_lost returned _ }
+
 // The journal is only ever added to. A checkpoint or a removal would break this.
 claim never uses files except [
   files.read,
@@ -46,6 +49,7 @@ claim never uses files except [
   io.lock,
   io.make_folders,
   io.sync,
+  journal.count_with_stand_in,
   tally.save,
   wal.open_blocking,
   wal.BlockingLog.append,

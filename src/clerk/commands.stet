@@ -34,6 +34,10 @@ pub fn run(folder: Path, command: Command) -> Text fails Failure {
       journal.Problem(:missing_file) => Failure.broken(
         "one of the journal's two files is missing: init replaces it if it was only the spare"
       )
+      journal.Problem(:damaged) => Failure.broken(
+        "the journal is damaged, in journal.0 or journal.1. Keep both files unchanged, "
+          + "and restore a backup"
+      )
       journal.Problem(:lost_records(found, expected)) => Failure.broken(
         "the journal has lost records, and has {found} of {expected}: restore a backup, "
           + "or delete the file {tally.file_name} to go on without them"

@@ -25,6 +25,7 @@ pub type Problem =
   | no_ledger
   | other_limits(Limits)
   | missing_file
+  | damaged
   | lost_records(found: Int, expected: Int)
   | not_tallied(io.Error)  // The record is on disk all the same.
 
@@ -92,10 +93,58 @@ fn update_tally(folder: Path, ledger: Ledger) {
   tally.save(folder, record_count(ledger)) catch e { fail Problem.not_tallied(e) }
 }
 
+fn count_records(folder: Path) -> Int {
+  var count = 0
+  wal.read(folder, log_name, _ => {
+    count += 1
+    true
+  }) catch error.Error { cause: :damaged, .. } {
+    fail Problem.damaged
+  }
+
+  count
+}
+
+// The log can't be read with a file missing, so an empty one stands in for it meanwhile.
+fn count_with_stand_in(folder: Path, missing: Path, other: Path) -> Int {
+  // main's claim about files lets this function off, so here's all that it may touch.
+  claim never uses files except [files.read, io.create_new, io.remove]
+  claim before io.remove(path, _) { io.create_new(path: path) returned _ }
+  claim after io.create_new(path, _) returned _ { io.remove(path: path) called }
+
+  _ = io.create_new(missing, replacing: other)
+  count = count_records(folder) catch e {
+    io.remove(missing)
+    fail e
+  }
+
+  io.remove(missing)
+  count
+}
+
+// Leaves the files as they were.
+fn check_nothing_lost(folder: Path) {
+  expected = tally.load(folder)
+  if expected == 0 { return }
+
+  first: Path = "{folder}/{log_files[0]}"
+  second: Path = "{folder}/{log_files[1]}"
+  found = match (io.exists(first), io.exists(second)) {
+    (true, true) => count_records(folder)
+    (true, false) => count_with_stand_in(folder, missing: second, other: first)
+    (false, true) => count_with_stand_in(folder, missing: first, other: second)
+    (false, false) => 0
+  }
+
+  if found < expected { fail Problem.lost_records(found, expected) }
+}
+
 // After a crash, the records that were replayed aren't safe until the log has copied them.
 fn open_log(folder: Path, edit ledger: Ledger?) -> wal.BlockingLog {
   claim if succeeds { last wal.BlockingLog.is_ok returned true }
 
+  // Opening the log recovers it as if from a crash, which would make a loss permanent.
+  check_nothing_lost(folder)
   log = wal.open_blocking(folder, log_name, saved => replay(edit ledger, saved))
   if not log.is_ok() {
     fail error.other("there's no disk space to recover the journal")
