@@ -109,15 +109,54 @@ test "a merge of tours that overlap can't be forced, and changes neither ID" wit
   })
 }
 
-test "a minute that needs another order is refused, as in a correction" with scenarios {
+test "a ride that starts and ends in one minute is merged, and then a tour in its last"
+    with scenarios {
   with_ledger(() => {
-    work("anne", "01-04T06:00", "01-04T16:00")
-    work("anne", "01-04T16:00", "01-04T17:00")
-    expect run_command("merge anne ann --reason slip --force") == refusal(
-      "on-duty@2027-01-04T16:00Z wouldn't fit: ANN is on duty, so the next event is tie-up or off-duty"
+    _ = output_of("on-duty dee --at 2026-12-01T06:00Z")
+    _ = output_of(
+      "correct dee --add tie-up@2026-12-01T16:00Z --add transport-start@2026-12-01T16:10Z "
+        + "--reason 'reported late'"
     )
 
-    expect run_command("corrections ann") == refusal("ANN isn't in the ledger")
+    _ = output_of("transport-end dee --at 2026-12-01T16:10Z")
+    _ = output_of("off-duty dee --at 2026-12-01T16:20Z")
+    _ = output_of("on-duty di --at 2026-12-01T16:20Z")
+    expect output_of("merge dee di --reason 'mistyped ID' --force") == """
+      DEE's record is corrected
+        DEE isn't in the ledger
+      DI's record is corrected
+        DI is on a tour, and can't be called
+
+      """
+    expect output_of("events di") == """
+      on-duty@2026-12-01T06:00Z
+      tie-up@2026-12-01T16:00Z
+      transport-start@2026-12-01T16:10Z
+      transport-end@2026-12-01T16:10Z
+      off-duty@2026-12-01T16:20Z
+      on-duty@2026-12-01T16:20Z
+
+      """
+
+    // The listing has a correction's order.
+    expect output_of("corrections di").contains(
+      "  added transport-end@2026-12-01T16:10Z\n  added transport-start@2026-12-01T16:10Z\n"
+    )
+  })
+}
+
+test "a tour that starts in the minute of the other ID's release needs only --force"
+    with scenarios {
+  with_ledger(() => {
+    (first, second) = each(("ann", "anne"), ("anne", "ann"))
+    work(first, "01-04T06:00", "01-04T16:00")
+    _ = output_of("on-duty {second} --at 2027-01-04T16:00Z")
+    expect run_command("merge anne ann --reason x")
+      == refusal("ANN is resting until 2027-01-05T02:00Z at on-duty@2027-01-04T16:00Z {advice}")
+
+    _ = output_of("merge anne ann --reason x --force")
+    expect output_of("events ann")
+      == "on-duty@2027-01-04T06:00Z\noff-duty@2027-01-04T16:00Z\non-duty@2027-01-04T16:00Z\n"
   })
 }
 
