@@ -320,37 +320,54 @@ fn Person.overrun(self, verb: Verb, at: Int) -> Int {
 
 // `words` are in the refusal, along with the member's ID.
 data Unfit { id: Text, words: Text }
-data Noted { verb: Verb, at: Int, overrun: Int }
+data Noted { verb: Verb, at: Int, overrun: Int = 0, tour_start: Int = 0 }
 
 fn Person.known(self) -> Person {
   if @events.is_empty() { fail Unfit { id: @id, words: "isn't in the ledger" } }
   self
 }
 
-// Edits the list of events, in which each remembers its own overrun.
-fn Person.edited_events(self, request: Request) -> List<Noted> {
+// Lists the events, so that each remembers its own overrun and tour.
+fn Person.notes(self) -> List<Noted> {
   var notes = List<Noted>(), replayed = Person { id: @id }
   for (verb, at) in @events {
-    notes.push(Noted { verb, at, overrun: replayed.overrun(verb, at) })
+    overrun = replayed.overrun(verb, at)
     replayed.record(verb, at)
+    notes.push(Noted { verb, at, overrun, tour_start: replayed.started_at })
   }
 
+  notes
+}
+
+fn Person.edited_events(self, request: Request) -> List<Noted> {
+  var notes = @notes()
   for event in request.removed {
     index = notes.find_last_where(note => (note.verb, note.at) == event)
     notes.remove(index else fail Unfit { id: @id, words: "to remove" })
   }
 
-  notes.extend(request.added.map(((verb, at)) => Noted { verb, at, overrun: 0 }))
+  notes.extend(request.added.map(((verb, at)) => Noted { verb, at }))
   notes.sorted_by(note => {
     has_gained = request.added.any(event => event.1 == note.at)
     (note.at, if has_gained { minute_order.find(note.verb) else 0 } else { 0 })
   })
 }
 
-// Starts again, and records just the events that count now.
+// Each ID's events keep their order, and in a minute the tour that began earlier goes first.
+fn Person.merged_events(self, wrong: Person) -> List<Noted> {
+  if wrong.events.any(event => @events.has(event)) { fail Unfit { id: @id, words: "wouldn't fit" } }
+  moved = wrong.notes().map(note => Noted { ..note, overrun: 0 })
+  (@notes() + moved).sorted_by(note => (note.at, note.tour_start))
+}
+
 fn Person.corrected(self, request: Request, edit warnings: List<Text>) -> Person {
+  @with_events(@edited_events(request), request, edit warnings)
+}
+
+// Starts again, and records just the events that count now.
+fn Person.with_events(self, notes: [Noted], request: Request, edit warnings: List<Text>) -> Person {
   var person = Person { id: @id }
-  for note in @edited_events(request) {
+  for note in notes {
     event = spell((note.verb, note.at))
     if not person.accepts(note.verb, note.at) { fail Unfit { id: @id, words: "{event} wouldn't" } }
     if person.overrun(note.verb, note.at) > note.overrun {
@@ -427,7 +444,8 @@ fn merge(edit people: List<Person>, wrong: Int, right: Int, force: Bool) {
   var after = copy people, warnings = List<Text>()
   {
     after[wrong] = people[wrong].known().corrected(Request { removed: events }, edit warnings)
-    after[right] = people[right].corrected(Request { added: events }, edit warnings)
+    notes = people[right].merged_events(people[wrong])
+    after[right] = people[right].with_events(notes, Request { added: events }, edit warnings)
   } catch unfit {
     expect (result.exit_code, result.stdout) == (1, "")
     expect result.stderr.contains(unfit.id) and result.stderr.contains(unfit.words)

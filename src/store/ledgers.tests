@@ -1,3 +1,4 @@
+import hours/timesheets { Kind }
 import ./helpers { correction, entry, limits, member, merge_of }
 
 test "each crew member's events are ordered apart from the others'" {
@@ -128,4 +129,48 @@ test "two corrections with a merge's effect aren't that merge" {
   ledger.apply(entry("anne", :on_duty, 100))
   ledger = ledger.corrected(correction("anne", [start])).corrected(correction("ann", [], [start]))
   expect ledger.just_merged(merge_of("anne", "ann")) is none
+}
+
+// The next event is one of those in turn, and often shares its minute. A new tour is ANNE's or
+// ANN's.
+data Move { is_other_choice: Bool, is_a_minute_later: Bool, is_mistyped: Bool }
+
+table next_kind(latest: Kind, is_other_choice: Bool) -> Kind {
+  :off_duty                 | _     => :on_duty
+  :on_duty                  | false => :tie_up
+  :tie_up or :transport_end | false => :transport_start
+  :transport_start          | _     => :transport_end
+  _                         | _     => :off_duty
+}
+
+fn events_from(moves: [Move]) -> List<Event> {
+  var latest = Event { kind: :off_duty, at: 0 }
+  moves.map(move => {
+    kind = next_kind(latest.kind, move.is_other_choice)
+    latest = Event { kind, at: latest.at + Int(move.is_a_minute_later) }
+    latest
+  })
+}
+
+fn Ledger.events(self, id: Str) -> List<Event> { @timeline(member(id))?.events() else [] }
+
+test "tours under two IDs merge into the record of one, unless the IDs share an event" (
+  moves: [Move; 12],
+) {
+  var ledger = Ledger.new(limits), id = "ann"
+  events = events_from(moves)
+  for index, event in events {
+    if event.kind is :on_duty {
+      id = if moves[index].is_mistyped { "anne" } else { "ann" }
+    }
+
+    ledger.apply(entry(id, event.kind, event.at))
+    if ledger.events("anne").is_empty() { continue }
+
+    if ledger.events("anne").any(each => ledger.events("ann").has(each)) {
+      expect ledger.merged(merge_of("anne", "ann")) fails CorrectionRefused.misfit(_, _)
+    } else {
+      expect ledger.merged(merge_of("anne", "ann")).events("ann") == events[..=index]
+    }
+  }
 }
