@@ -21,6 +21,8 @@ None.
 12. After a crash, a merge is there for both IDs or for neither, and an acknowledged one is always there.
 13. However many questions keep coming, an event, a correction or a merge gets its turn.
 14. A command that reports lost records changes none of the ledger's files.
+15. If one member's tours were recorded under two IDs that share no event, merging those gives the
+    record that one ID would have had.
 
 ## Other rules
 - A new ledger has the limits of the US law for train crews (12 hours a tour, 276 a month, 10 of base
@@ -72,9 +74,9 @@ None.
 - A merge is a correction for each ID, with one time and reason: WRONG loses all of the events that
   count now, and RIGHT gains them. WRONG must be in the ledger, and RIGHT needn't be. Earlier
   corrections stay under their own ID. Naming one ID twice, in either case, is a wrong command line.
-- RIGHT takes those events as it would from `correct`, with the same order in a minute, refusals and
-  doubts. So what was forced under WRONG needs `--force` again, and an event that both IDs have is
-  refused as out of its turn.
+- A merge needs `--force` where a correction that left RIGHT with those events would. So what was
+  forced under WRONG needs it again. Its refusal names the first event that's out of its turn, or if
+  there's none, the first that both IDs have. `corrections` lists its events in a correction's order.
 - A merge with the same IDs and reason is acknowledged again in the same words, without `--force`, and
   isn't recorded twice, unless either ID has had an event, a correction or another merge since. Two
   `correct` commands that had the same effect don't count as that merge. But a `correct` with the

@@ -96,7 +96,7 @@ test "the same merge is a new one once either ID has had an event" with scenario
 
 test "a merge of tours that overlap can't be forced, and changes neither ID" with scenarios {
   with_ledger(() => {
-    start = each("01-04T06:00", "01-04T12:00", "01-04T16:00")
+    start = each("01-04T06:00", "01-04T12:00", "01-04T15:59")
     work("ann", "01-04T06:00", "01-04T16:00")
     work("anne", start, "01-04T16:00")
     reads = ["events ann", "events anne", "corrections ann", "corrections anne"]
@@ -106,6 +106,17 @@ test "a merge of tours that overlap can't be forced, and changes neither ID" wit
     )
 
     expect reads.map(question => output_of(question)) == before
+  })
+}
+
+test "nor can a merge of IDs that have the same event, though their tours only touch"
+    with scenarios {
+  with_ledger(() => {
+    work("ann", "01-04T06:00", "01-04T16:00")
+    work("anne", "01-04T16:00", "01-04T16:00")
+    expect run_command("merge anne ann --reason slip {each("", "--force")}")
+      == refusal("off-duty@2027-01-04T16:00Z wouldn't fit: ANN already has that event")
+    expect output_of("events anne") == "on-duty@2027-01-04T16:00Z\noff-duty@2027-01-04T16:00Z\n"
   })
 }
 

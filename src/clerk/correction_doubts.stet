@@ -15,8 +15,8 @@ type Concern = in_future(now: Time) | resting(until: Int) | long_tour(length: In
 
 internal data CorrectionDoubt { member: Member, event: Event, concern: Concern }
 
-// One of a member's events. A correction removes the later of two alike, and one that's accepted
-// never adds a second, so an event that stays has as many alike before it as it had.
+// One of a member's events. A correction removes the later of two alike, and neither it nor a merge
+// can add one that the member has, so an event that stays has as many alike before it as it had.
 data Occurrence { event: Event, alike_before: Int }
 
 fn occurrence_at(events: [Event], index: Int) -> Occurrence {

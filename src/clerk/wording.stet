@@ -55,6 +55,8 @@ internal fn describe_correction_refusal(refused: CorrectionRefused) -> Text {
     :misfit(member, :missing(event)) => "{member} has no {format_event(event)} to remove"
     :misfit(member, :out_of_turn(event, reason)) =>
       "{format_event(event)} wouldn't fit: {describe_refusal(Refused { member, reason })}"
+    :misfit(member, :in_both(event)) =>
+      "{format_event(event)} wouldn't fit: {member} already has that event"
   }
 }
 

@@ -18,6 +18,10 @@ spec fn is_same_except(before: ByMinute, after: ByMinute, changed: Time) -> Bool
   every at: Time { at == changed or kinds_in(after, at) == kinds_in(before, at) }
 }
 
+spec fn is_joined(joined: [Kind], ours: [Kind], theirs: [Kind]) -> Bool {
+  joined == ours + theirs or joined == theirs + ours
+}
+
 spec fn is_blank_between(minutes: ByMinute, start: Int, end: Int) -> Bool {
   every at: Time {
     if start < at < end { kinds_in(minutes, at).size == 0 }

@@ -18,10 +18,11 @@ pub type Timeline { minutes: ByMinute }
   // Each event comes in its turn.
   claim every at: Time { fits(@minutes, at) }
 
-// Why a timeline can't take some edits.
+// Why a timeline can't take some edits, or another's events.
 pub type Misfit =
   | missing(Event)  // There's no such event to remove.
   | out_of_turn(Event, Refusal)
+  | in_both(Event)  // It may have been recorded twice, once in each timeline.
 
 // The events of one minute, in their order.
 pub spec fn Timeline.kinds_at(self, at: Time) -> [Kind] { kinds_in(@minutes, at) }
@@ -200,12 +201,7 @@ pub fn Timeline.edited(take self, edits: Edits) -> Timeline fails Misfit {
   }
 
   times = edits.times()
-  for index, at in times {
-    invariant every checked in times[..index] { fits_from(minutes, checked) }
-
-    check_from(minutes, at)
-  }
-
+  check_from_each(minutes, times)
   proof nothing_else_can_misfit(before, minutes, times)
   Timeline { minutes }
 }
@@ -247,6 +243,96 @@ fn insert(edit minutes: ByMinute, event: Event) {
   edit kinds = minutes.get_or_insert(event.at, [])
   kinds.push(event.kind)
   kinds.sort_by(kind => rank(kind))
+}
+
+// Returns the timeline with the other's tours among its own. It only looks at the other's minutes
+// and the ones beside them, since every replay merges them again.
+pub fn Timeline.merged(take self, other: Timeline) -> Timeline fails Misfit {
+  // Each one's events keep their own order. That they come in their turn settles whose go first.
+  claim if succeeds {
+    every at: Time {
+      is_joined(result.kinds_at(at), (old self).kinds_at(at), other.kinds_at(at))
+    }
+  }
+
+  claim if succeeds {
+    every event: Event {
+      result.count(event) == (old self).count(event) + other.count(event)
+    }
+  }
+
+  claim if succeeds {
+    every event: Event { (old self).count(event) == 0 or other.count(event) == 0 }
+  }
+
+  in_both = @first_in_both(other)
+  spec before = @minutes
+  var minutes = take @minutes, times = List<Time>()
+  proof entries_are_the_minutes(other.minutes)
+  for index, minute in other.minutes.iter() {
+    invariant is_tidy(minutes)
+    invariant times == other.minutes.entries()[..index].map(each => each.key)
+    invariant every at: Time {
+      if times.has(at) {
+        is_joined(kinds_in(minutes, at), kinds_in(before, at), other.kinds_at(at))
+      } else {
+        kinds_in(minutes, at) == kinds_in(before, at)
+      }
+    }
+
+    prove not times.has(minute.key)
+    join(edit minutes, minute)
+    times.push(minute.key)
+  }
+
+  prove every at: Time { times.has(at) or other.kinds_at(at).is_empty() }
+  check_from_each(minutes, times)
+  if in_both is some(event) { fail Misfit.in_both(event) }
+  proof nothing_else_can_misfit(before, minutes, times)
+  Timeline { minutes }
+}
+
+fn Timeline.first_in_both(self, other: Timeline) -> Event? {
+  claim if result is none {
+    every event: Event { @count(event) == 0 or other.count(event) == 0 }
+  }
+
+  proof entries_are_the_minutes(other.minutes)
+  for index, minute in other.minutes.iter() {
+    invariant every earlier in other.minutes.entries()[..index] {
+      every kind in earlier.value { not @kinds_at(earlier.key).has(kind) }
+    }
+
+    kinds = @minutes.get(minute.key) else continue
+    if minute.value.first_where(kind => kinds.has(kind)) is some(kind) {
+      return Event { kind, at: minute.key }
+    }
+  }
+
+  none
+}
+
+// The tour that began earlier goes first. Unless they overlap, the later one begins in this minute.
+fn join(edit minutes: ByMinute, minute: Minute) {
+  proved require is_tidy(minutes), minute.value.size > 0
+
+  claim is_tidy(minutes) and is_same_except(old minutes, minutes, minute.key)
+  claim is_joined(kinds_in(minutes, minute.key), kinds_in(old minutes, minute.key), minute.value)
+
+  edit kinds = minutes.get_or_insert(minute.key, [])
+  kinds = if minute.value.first() == :on_duty { kinds + minute.value } else { minute.value + kinds }
+}
+
+fn check_from_each(minutes: ByMinute, times: [Time]) fails Misfit {
+  proved require is_tidy(minutes)
+
+  claim succeeds == every at in times { fits_from(minutes, at) }
+
+  for index, at in times {
+    invariant every checked in times[..index] { fits_from(minutes, checked) }
+
+    check_from(minutes, at)
+  }
 }
 
 // Checks this minute and the next that has events, which is all that an edit here can upset.

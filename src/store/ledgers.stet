@@ -185,7 +185,7 @@ fn with_events_of(right: Timeline?, wrong: Timeline?) -> Timeline? {
   source = try wrong
   if source.is_empty() { return none }
   timeline = copy right else Timeline.new()
-  timeline.edited(Edits.new([], source.events())) catch _ { return none }
+  timeline.merged(source) catch _ { return none }
 }
 
 pub fn Ledger.new(limits: Limits) -> Ledger {
@@ -417,7 +417,7 @@ pub fn Ledger.merged(take self, merge: Merge) -> Ledger fails CorrectionRefused 
   claim succeeds == (old self).accepts_merge(merge)
   claim if succeeds { is_extended(old self, :merge(merge), result) }
 
-  // The right ID takes the events as it would from a correction, and nobody else is changed.
+  // The right ID's timeline is merged with the wrong one's, and nobody else is changed.
   claim if succeeds {
     identical(result.timelines.get(merge.right), with_events_of(right, wrong))
   }
@@ -454,7 +454,8 @@ pub fn Ledger.merged(take self, merge: Merge) -> Ledger fails CorrectionRefused 
     result.just_merged(merge)?.is_right_new == ((old self).timeline(merge.right) is none)
   }
 
-  source = @timeline(merge.wrong) else fail CorrectionRefused.unknown(merge.wrong)
+  source = @timelines.swap_remove(merge.wrong) else fail CorrectionRefused.unknown(merge.wrong)
+  if source.is_empty() { fail CorrectionRefused.unknown(merge.wrong) }
   events = source.events()
   removal = merge.correction(merge.wrong, Edits.new(events, []))
   addition = merge.correction(merge.right, Edits.new([], events))
@@ -462,7 +463,7 @@ pub fn Ledger.merged(take self, merge: Merge) -> Ledger fails CorrectionRefused 
   @timelines[merge.wrong] = Timeline.new()
   timeline = @timelines.swap_remove(merge.right) else Timeline.new()
   is_right_new = timeline.is_empty()
-  @timelines[merge.right] = timeline.edited(addition.edits) catch misfit {
+  @timelines[merge.right] = timeline.merged(source) catch misfit {
     fail CorrectionRefused.misfit(merge.right, misfit)
   }
 

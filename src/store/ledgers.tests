@@ -174,3 +174,29 @@ test "tours under two IDs merge into the record of one, unless the IDs share an 
     }
   }
 }
+
+fn with_two_ids(ann: [Event], anne: [Event]) -> Ledger {
+  var ledger = Ledger.new(limits)
+  for event in ann { ledger.apply(entry("ann", event.kind, event.at)) }
+  for event in anne { ledger.apply(entry("anne", event.kind, event.at)) }
+  ledger
+}
+
+// The journal only names a merge's IDs, and earlier builds added the events as a correction does.
+test "a merge that earlier builds accepted gives the record that it gave then" (
+  ann_moves: [Move; 5],
+  anne_moves: [Move; 5],
+) {
+  ann = events_from(ann_moves).first_items(each(0..=5))
+  delay: Time = each(0..=5)
+  anne = events_from(anne_moves)
+    .first_items(each(1..=5))
+    .map(event => Event { ..event, at: event.at + delay })
+  for (wrong, right) in [("anne", "ann"), ("ann", "anne")] {
+    ledger = with_two_ids(ann, anne)
+    if ledger.events(wrong).is_empty() { continue }
+    timeline = copy ledger.timeline(member(right)) else Timeline.new()
+    then = timeline.edited(Edits.new([], ledger.events(wrong))) catch _ { continue }
+    expect ledger.merged(merge_of(wrong, right)).events(right) == then.events()
+  }
+}
