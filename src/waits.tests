@@ -1,6 +1,7 @@
 // Commands that have to wait for their turn at the ledger.
+import io
 import tasks
-import server/scenarios { run_command }
+import server/scenarios { CommandResult, run_command }
 import ./helpers { output_of, with_ledger }
 
 table Change | arguments: Str {
@@ -76,5 +77,38 @@ test "a change that's killed as it waits holds nobody up" with scenarios {
     expect output_of("next-call ann") == "ANN is on a tour, and can't be called\n"
     expect first.exit_code() == 0
     _ = output_of(Change.event.arguments)
+  })
+}
+
+// Holds the command up from 09:00 until another has had its turn, at 09:01.
+fn run_overtaken(command: Str, by: Str) -> CommandResult {
+  waiting = scenarios.main_host().run_function(() => {
+    _lock = io.lock("data/")
+    started = scenarios.start_command(command)
+    expect started.wait_for_exit(1s) is none
+    started.signal(:stop)
+    started
+  })
+
+  scenarios.wait(1m)
+  _ = output_of(by)
+  waiting.signal(:cont)
+  exit_code = waiting.wait_for_exit(10s) else panic("the command didn't get its turn")
+  CommandResult { exit_code, stdout: waiting.stdout(), stderr: waiting.stderr() }
+}
+
+test "a merge that waits doesn't doubt an event that was recorded meanwhile" with scenarios {
+  with_ledger(() => {
+    _ = output_of("on-duty anne")
+    result = run_overtaken("merge anne ann --reason x", by: "tie-up anne")
+    expect (result.exit_code, result.stderr) == (0, "")
+
+    // It's still listed with the time when its command was given.
+    expect output_of("corrections ann") == """
+      2027-03-01T09:00Z x
+        added on-duty@2027-03-01T09:00Z
+        added tie-up@2027-03-01T09:01Z
+
+      """
   })
 }
