@@ -112,3 +112,33 @@ test "a merge that waits doesn't doubt an event that was recorded meanwhile" wit
       """
   })
 }
+
+// Between them, these are all the ways in which a command compares a time with the clock.
+test "a command that waits is answered as if it had been given at its turn" with scenarios {
+  at = "2027-03-01T09:0{each(0..=2)}Z"
+  command = each(
+    "off-duty ann --at {at}",
+    "correct ann --add off-duty@{at} --reason late",
+    "merge bob cy --reason mistyped",
+    "hours bob",
+  )
+
+  results = [true, false].map(does_wait => {
+    var result = CommandResult {}
+    other = "tie-up bob --at {at} --force"
+    with_ledger(() => {
+      _ = output_of("on-duty ann bob")
+      if does_wait {
+        result = run_overtaken(command, by: other)
+      } else {
+        scenarios.wait(1m)
+        _ = output_of(other)
+        result = run_command(command)
+      }
+    })
+
+    result
+  })
+
+  expect results[0] == results[1]
+}
