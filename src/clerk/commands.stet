@@ -120,8 +120,9 @@ fn record(folder: Path, crew: [Member], kind: Kind, given: EventOptions) -> Text
   text
 }
 
+// This reads the clock again, since the command may have waited for its turn since `made_at`.
 fn refuse_if_doubted(before: Ledger, correction: Correction, after: Ledger) {
-  doubts = find_correction_doubts(before, correction, after)
+  doubts = find_correction_doubts(before, correction, after, now())
   if not doubts.is_empty() { fail needs_force(doubts.map(doubt => doubt.describe())) }
 }
 

@@ -83,10 +83,10 @@ internal fn find_correction_doubts(
   before: Ledger,
   correction: Correction,
   after: Ledger,
+  now: Time,
 ) -> List<CorrectionDoubt> {
   claim if result.is_empty() { adds_no_long_tour(before, correction.crew, after) }
 
-  now = correction.made_at
   var doubts = List<CorrectionDoubt>()
   for member in correction.crew {
     // An event that stays is no further in the future than it was.

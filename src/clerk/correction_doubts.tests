@@ -15,9 +15,9 @@ fn doubts_about(
 ) -> List<Text> {
   var ledger = Ledger.new(Limits { ..limits, month: month_limit })
   for event in events_of(recorded) { ledger.apply(entry("ann", event.kind, event.at)) }
-  edits = correction("ann", events_of(removed), events_of(added))
-  given = Correction { ..edits, made_at: at("03-01T00:00") }
-  find_correction_doubts(ledger, given, ledger.corrected(given)).map(doubt => doubt.describe())
+  given = correction("ann", events_of(removed), events_of(added))
+  find_correction_doubts(ledger, given, ledger.corrected(given), now: at("03-01T00:00"))
+    .map(doubt => doubt.describe())
 }
 
 test "only an added event is doubted for being in the future" {
