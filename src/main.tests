@@ -102,6 +102,16 @@ test "a mistyped folder doesn't become a ledger" with scenarios {
   })
 }
 
+test "a folder whose path ends in /. can be started and used" with scenarios {
+  with_machine(() => {
+    expect run_command("--data data/. init").stdout
+      == "The ledger is ready, with tour limit 12h00m, month limit 276h00m, base rest 10h00m\n"
+    expect output_of("--data data/. on-duty dee --at 2026-12-01T06:00Z")
+      == "DEE went on duty at 2026-12-01T06:00Z\n  DEE is new to the ledger\n"
+    expect output_of("{each("", "--data data/.")} events dee") == "on-duty@2026-12-01T06:00Z\n"
+  })
+}
+
 test "a wrong command line exits with 2" with scenarios {
   with_ledger(() => {
     for command in [
