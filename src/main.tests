@@ -112,6 +112,27 @@ test "a folder whose path ends in /. can be started and used" with scenarios {
   })
 }
 
+test "every command takes any spelling of a folder for that folder" with scenarios {
+  start = each("", "./", "/here/")
+  spelling = "{start}office{each("", "/", "/.")}{each("", "/", "/.")}"
+  with_machine(() => {
+    expect run_command("--data {spelling} next-call ann").stderr.contains("there's no ledger")
+    expect run_command("--data {spelling} init").exit_code == 0
+    for change in [
+      "on-duty anne --at 2020-01-04T06:00Z",
+      "correct anne --add off-duty@2020-01-04T16:00Z --reason late",
+      "merge anne ann --reason mistyped",
+    ] {
+      _ = output_of("--data {spelling} {change}")
+    }
+
+    for question in ["hours", "next-call", "history", "events", "corrections"] {
+      expect output_of("--data {spelling} {question} ann")
+        == output_of("--data office {question} ann")
+    }
+  })
+}
+
 test "a wrong command line exits with 2" with scenarios {
   with_ledger(() => {
     for command in [
