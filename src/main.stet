@@ -59,9 +59,15 @@ fn report(exit_code: u8, message: Str) -> u8 {
   io.report(exit_code, "tieup: {system.unquoted_line(message)}")
 }
 
+// A Path that ends in /. can't take the slash that a folder's lock adds. In a Setting, a slash
+// after the dot drops it.
+fn folder_named(given: cli.File) -> Path {
+  if given.text().ends_with("/.") { "{given.setting()}/" } else { given.path() }
+}
+
 fn main() -> u8 {
   given = cli.read<Options>("tieup", reject_repeats: true) catch e { return cli.report(e) }
-  folder: Path = given.data?.path() else "data"
+  folder: Path = if given.data is some(data) { folder_named(data) } else { "data" }
   output = commands.run(folder, given.command) catch failure {
     return match failure {
       :refused(message) => report(1, message)
