@@ -11,7 +11,7 @@ import store/journal
 import store/ledgers { Correction, CorrectionRefused, Entry, Ledger, Merge, Refused }
 import store/members { Member }
 import store/tally
-import ./correction_doubts { adds_no_long_tour, find_correction_doubts }
+import ./correction_doubts { adds_no_long_tour, find_correction_doubts, gives_no_long_tour }
 import ./doubts { find_doubts }
 import ./options { Command, CorrectOptions, EventOptions, MergeOptions }
 import ./reports
@@ -122,6 +122,8 @@ fn record(folder: Path, crew: [Member], kind: Kind, given: EventOptions) -> Text
 
 // This reads the clock again, since the command may have waited for its turn since `made_at`.
 fn refuse_if_doubted(before: Ledger, correction: Correction, after: Ledger) {
+  claim if succeeds { adds_no_long_tour(before, correction.crew, after) }
+
   doubts = find_correction_doubts(before, correction, after, now())
   if not doubts.is_empty() { fail needs_force(doubts.map(doubt => doubt.describe())) }
 }
@@ -175,12 +177,12 @@ fn merge(folder: Path, given: MergeOptions) -> Text {
   claim before wal.BlockingLog.append(_, _) {
     given.force
       or (last Ledger.merged(current, _) returned changed
-        and adds_no_long_tour(current, Set.of([given.right]), changed))
+        and gives_no_long_tour(current, given.right, changed))
   }
 
   request = Merge { wrong: given.wrong, right: given.right, reason: given.reason, made_at: now() }
   ledger = journal.merge(folder, request, (before, addition, after) => {
-    prove addition.crew == Set.of([given.right])  // This makes the proof above steadier.
+    prove addition.crew.has(given.right)  // This makes the proof above steadier.
     if not given.force { refuse_if_doubted(before, addition, after) }
   })
 

@@ -45,11 +45,12 @@ spec fn has_no_new_long_tour(limits: Limits, before: [Event], after: [Event]) ->
   }
 }
 
+internal spec fn gives_no_long_tour(before: Ledger, member: Member, after: Ledger) -> Bool {
+  timeline = after.timeline(member) else return true
+  was = before.timeline(member) else Timeline.new()
+  has_no_new_long_tour(before.limits, was.listed(), timeline.listed())
+}
+
 internal spec fn adds_no_long_tour(before: Ledger, crew: Set<Member>, after: Ledger) -> Bool {
-  every member in crew {
-    if after.timeline(member) is some(timeline) {
-      spec was = before.timeline(member) else Timeline.new()
-      has_no_new_long_tour(before.limits, was.listed(), timeline.listed())
-    }
-  }
+  every member in crew { gives_no_long_tour(before, member, after) }
 }

@@ -35,6 +35,14 @@ proof fn equal_changes_agree(a: [Change], b: [Change]) {
   }
 }
 
+proof fn timelines_agree(a: Ledger, b: Ledger) {
+  require a.changes.size <= Size.max_items(), a.changes == b.changes
+
+  claim every member: Member { identical(a.timelines.get(member), b.timelines.get(member)) }
+
+  equal_changes_agree(a.changes, b.changes)
+}
+
 // Offers any changes to a new ledger, and gives `replay` the bytes that `create`, `commit`,
 // `correct` and `merge` write for those that are accepted. Nothing calls this. It's here for its
 // claim.
@@ -66,7 +74,7 @@ pub fn replay_agrees(limits: Limits, offered: [Change]) -> ProofOnly<Bool> {
 
     proof record_reads_back(record)
     if not replay(edit replayed, bytes.encode(record)) { return proof_only(false) }
-    proof if replayed is some(again) { equal_changes_agree(live.changes, again.changes) }
+    proof if replayed is some(again) { timelines_agree(live, again) }
   }
 
   proof_only(replayed is some(again) and has_same_record(live, again))
