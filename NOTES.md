@@ -87,8 +87,8 @@ None.
   build, a lost end goes unnoticed. The next event or `init` writes it again.
 - The journal is two files, of which one is a spare. If either is deleted, questions say so. The next
   event or `init` replaces a missing spare, but reports damage if it's the records that are gone.
-- Questions run side by side. While a change waits for those that have begun, new ones wait for it,
-  even if it's suspended. Changes that wait together get their turns in no set order.
+- New questions wait for a waiting change even if it's suspended. Changes that wait together get their
+  turns in no set order.
 - Whether a time is in the future goes by the clock when the command gets its turn.
 - A change that has to wait makes the empty file `waiting`, and leaves it. It's only ever locked, and
   is no part of the ledger. A question makes no file.

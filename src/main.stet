@@ -39,7 +39,7 @@ claim never uses journal.commit except [commands.record]
 claim never uses journal.correct except [commands.correct]
 claim never uses journal.merge except [commands.merge]
 
-// The log isn't opened, and so isn't recovered, until it's known to have all that was acknowledged.
+// The log isn't opened, and so isn't recovered, until it has passed the check for lost records.
 claim before wal.open_blocking(_, _, _) { journal.check_nothing_lost returned _ }
 
 // The journal is only ever added to. A checkpoint or a removal would break this.
