@@ -1,6 +1,6 @@
 // Correcting a record, through the real main on a simulated machine.
 import server/scenarios { run_command }
-import ./helpers { output_of, refusal, with_ledger }
+import ./helpers { output_of, refusal, with_ledger, with_machine }
 
 const advice = "(use --force to record it anyway)"
 
@@ -43,6 +43,36 @@ test "a tie-up and a ride that are reported late, and a mistyped ID" with scenar
       transport-end@2027-01-04T19:25Z
       off-duty@2027-01-04T19:25Z
       on-duty@2027-01-05T03:00Z
+
+      """
+  })
+}
+
+test "an added tour is checked against an older rest that outlasts the latest" with scenarios {
+  with_machine(() => {
+    expect run_command("init --tour-limit 10h --base-rest 8h").stdout
+      == "The ledger is ready, with tour limit 10h00m, month limit 276h00m, base rest 8h00m\n"
+    expect output_of("on-duty eve --at 2026-11-30T08:00-06:00")
+      == "EVE went on duty at 2026-11-30T14:00Z\n  EVE is new to the ledger\n"
+    expect output_of("tie-up eve --at 2026-11-30T23:30Z") == "EVE tied up at 2026-11-30T23:30Z\n"
+    expect output_of(
+      "correct eve --add transport-start@2026-12-01T03:00Z --add transport-end@2026-12-01T05:30Z "
+        + "--add off-duty@2026-12-01T06:00Z --add on-duty@2026-12-01T07:00Z "
+        + "--add off-duty@2026-12-01T08:00Z --reason late --force"
+    ) == "EVE's record is corrected\n  EVE may next be called at 2026-12-01T20:00Z\n"
+
+    // The second tour's own rest ended at 16:00.
+    expect run_command("correct eve --add on-duty@2026-12-01T18:00Z --reason late")
+      == refusal("EVE is resting until 2026-12-01T20:00Z at on-duty@2026-12-01T18:00Z {advice}")
+    expect output_of("next-call eve") == "EVE may next be called at 2026-12-01T20:00Z\n"
+    expect output_of("history eve") == """
+      went on duty       released           on duty  waiting  riding    rest
+      2026-11-30T14:00Z  2026-12-01T06:00Z    9h30m    4h00m   2h30m  14h00m
+      2026-12-01T07:00Z  2026-12-01T08:00Z    1h00m    0h00m   0h00m   8h00m
+
+      month    on duty  limbo  combined
+      2026-11    9h30m  0h30m    10h00m
+      2026-12    1h00m  6h00m     7h00m
 
       """
   })

@@ -95,7 +95,8 @@ test "init sets the limits once" with scenarios {
 
 test "a mistyped folder doesn't become a ledger" with scenarios {
   with_ledger(() => {
-    expect run_command("--data elsewhere on-duty ann") == CommandResult {
+    command = each("on-duty ann", "merge eve eva --reason slip")
+    expect run_command("--data elsewhere {command}") == CommandResult {
       exit_code: 3,
       stderr: "tieup: there's no ledger there: check --data, or start one with init\n",
     }
