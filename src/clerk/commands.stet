@@ -8,7 +8,7 @@ import hours/rest { Limits }
 import hours/timesheets { Event, Kind, Timesheet }
 import server/wal
 import store/journal
-import store/ledgers { Correction, CorrectionRefused, Entry, Ledger, Merge, Refused }
+import store/ledgers { Correction, AmendmentRefused, Entry, Ledger, Merge, Refused }
 import store/members { Member }
 import store/tally
 import ./correction_doubts { adds_no_long_tour, find_correction_doubts, gives_no_long_tour }
@@ -26,7 +26,7 @@ pub fn run(folder: Path, command: Command) -> Text fails Failure {
     fail match e {
       Failure(failure) => failure
       Refused(refused) => Failure.refused(wording.describe_refusal(refused))
-      CorrectionRefused(refused) => Failure.refused(wording.describe_correction_refusal(refused))
+      AmendmentRefused(refused) => Failure.refused(wording.describe_amendment_refusal(refused))
       journal.Problem(:no_ledger) =>
         Failure.broken("there's no ledger there: check --data, or start one with init")
       journal.Problem(:other_limits(limits)) =>

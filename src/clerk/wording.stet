@@ -3,7 +3,7 @@ import hours/calendar { Time, format_minutes, format_time }
 import hours/rest { Limits, next_call, required_rest }
 import hours/timesheets { Kind, Timesheet }
 import hours/tours { Activity }
-import store/ledgers { CorrectionRefused, Refused }
+import store/ledgers { AmendmentRefused, Refused }
 import store/members { Member }
 import ./options { format_event }
 
@@ -49,7 +49,7 @@ internal fn describe_refusal(refused: Refused) -> Text {
   }
 }
 
-internal fn describe_correction_refusal(refused: CorrectionRefused) -> Text {
+internal fn describe_amendment_refusal(refused: AmendmentRefused) -> Text {
   match refused {
     :unknown(member) => describe_unknown(member)
     :misfit(member, :missing(event)) => "{member} has no {format_event(event)} to remove"

@@ -337,7 +337,8 @@ pub fn merge<E>(
 
   if ledger.just_merged(given) is none {
     after = ledger.merged(given)
-    approve(ledger, after.corrections[after.corrections.size - 1], after)
+    addition = after.just_listed(given.right) else panic("the merge was just made")
+    approve(ledger, addition, after)
     log.append(bytes.encode(Record.merge(given)))
     ledger = after
   }

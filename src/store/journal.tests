@@ -1,7 +1,7 @@
 import system { FakeDisk }
 import hours/timesheets { Event, Timesheet }
 import ./helpers { correction, entry, limits, member, merge_of }
-import ./ledgers { CorrectionRefused, Refused }
+import ./ledgers { AmendmentRefused, Refused }
 import ./members { Member }
 
 with Fs, Disk, FileInfo, FileControl = FakeDisk.new()
@@ -58,7 +58,7 @@ test "a correction that's refused, vetoed or repeated adds nothing" {
   create("data", limits)
   _ = add(entry("ann bob", :on_duty, 100))
   before = contents(make(correction("ann", [start])))
-  expect make(correction("bob cy", [start])) fails CorrectionRefused.unknown(_)
+  expect make(correction("bob cy", [start])) fails AmendmentRefused.unknown(_)
   expect correct("data", correction("bob", [start]), (_, _, _) => fail Vetoed {}) fails Vetoed {}
   expect contents(make(correction("ann", [start]))) == before
   expect contents(load("data")) == before
@@ -78,7 +78,7 @@ test "a replay gives the merged ledger, with the events that came after" {
 test "a merge that's refused or vetoed adds nothing" {
   create("data", limits)
   before = contents(add(entry("ann anne", :on_duty, 100)))
-  expect make_merge(merge_of("anne", "ann")) fails CorrectionRefused.misfit(_, _)
+  expect make_merge(merge_of("anne", "ann")) fails AmendmentRefused.misfit(_, _)
   expect merge("data", merge_of("anne", "cy"), (_, _, _) => fail Vetoed {}) fails Vetoed {}
   expect contents(load("data")) == before
 }

@@ -22,10 +22,14 @@ pub data Merge { wrong: Member, right: Member, reason: Text, made_at: Time } whe
 pub type Change = entry(Entry) | correction(Correction) | merge(Merge)
 
 pub data Refused { member: Member, reason: Refusal }
-pub type CorrectionRefused = unknown(Member) | misfit(Member, Misfit)
 
-// `addition` is the index in the ledger's `corrections` of the one that the right ID was given.
-pub data MergeOutcome { addition: Int, is_right_new: Bool }
+// An amendment is a correction or a merge.
+pub type AmendmentRefused = unknown(Member) | misfit(Member, Misfit)
+
+pub data MergeOutcome { merge: Merge, is_right_new: Bool }
+
+// A member's latest change: where it's listed in `corrections`, and the merge, if it was one.
+data Amendment { listed_at: Int, outcome: MergeOutcome? }
 
 pub type Ledger {
   pub readonly limits: Limits,
@@ -33,14 +37,11 @@ pub type Ledger {
   // Someone whose events were all removed has an empty timeline, and is out of the ledger.
   pub readonly timelines: Map<Member, Timeline> = Map(),
 
-  // A merge is two of these: a removal for the wrong ID, and then an addition for the right one.
+  // A merge is listed as two: a removal for the wrong ID, and an addition for the right one.
   pub readonly corrections: List<Correction> = [],
 
-  // For each member whose latest change is a correction, its index in `corrections`
-  just_corrected: Map<Member, Int> = Map(),
-
-  // The latest merge of each wrong ID
-  merges: Map<Member, MergeOutcome> = Map(),
+  // Only the members who have had no event since their latest correction or merge
+  just_amended: Map<Member, Amendment> = Map(),
   pub readonly change_count: Int = 0,
   pub readonly changes: ProofOnly<List<Change>> = proof_only([]),  // All that were made, in order
 }
@@ -142,7 +143,7 @@ pub fn Ledger.apply(edit self, entry: Entry) fails Refused {
 
     edit timeline = @timelines.get_or_insert(member, Timeline.new())
     timeline.record(entry.event) catch _ { panic("the event was checked for each member") }
-    _ = @just_corrected.swap_remove(member)
+    _ = @just_amended.swap_remove(member)
   }
 
   proof one_more_entry(@changes, entry)  // This makes the proof of the type's claims quicker.
@@ -167,7 +168,7 @@ pub fn Ledger.unrecorded_part(self, entry: Entry) -> Entry {
 
 // New corrections and replayed ones both come through here. A refusal drops the ledger, so nobody
 // can see a crew that's half corrected.
-pub fn Ledger.corrected(take self, correction: Correction) -> Ledger fails CorrectionRefused {
+pub fn Ledger.corrected(take self, correction: Correction) -> Ledger fails AmendmentRefused {
   claim succeeds == (old self).accepts_correction(correction)
   claim if succeeds { is_extended(old self, :correction(correction), result) }
   claim if succeeds {
@@ -196,13 +197,13 @@ pub fn Ledger.corrected(take self, correction: Correction) -> Ledger fails Corre
       }
     }
 
-    timeline = @timelines.swap_remove(member) else fail CorrectionRefused.unknown(member)
-    if timeline.is_empty() { fail CorrectionRefused.unknown(member) }
+    timeline = @timelines.swap_remove(member) else fail AmendmentRefused.unknown(member)
+    if timeline.is_empty() { fail AmendmentRefused.unknown(member) }
     @timelines[member] = timeline.edited(correction.edits) catch misfit {
-      fail CorrectionRefused.misfit(member, misfit)
+      fail AmendmentRefused.misfit(member, misfit)
     }
 
-    @just_corrected[member] = @corrections.size
+    @just_amended[member] = Amendment { listed_at: @corrections.size, outcome: none }
   }
 
   prove every member in correction.crew {
@@ -224,8 +225,13 @@ pub fn Ledger.corrected(take self, correction: Correction) -> Ledger fails Corre
   self
 }
 
+// Returns how the member's latest change is listed, or none unless it's a correction or a merge.
+pub fn Ledger.just_listed(self, member: Member) -> read Correction? {
+  @corrections[(try @just_amended.get(member)).listed_at]
+}
+
 fn Ledger.is_repeat(self, member: Member, correction: Correction) -> Bool {
-  latest = @corrections[@just_corrected.get(member) else return false]
+  latest = @just_listed(member) else return false
   latest.edits == correction.edits and latest.reason == correction.reason
 }
 
@@ -247,7 +253,7 @@ fn Merge.correction(self, member: Member, take edits: Edits) -> Correction {
 
 // New merges and replayed ones both come through here. A refusal drops the ledger, so nobody can
 // see a merge that's half made.
-pub fn Ledger.merged(take self, merge: Merge) -> Ledger fails CorrectionRefused {
+pub fn Ledger.merged(take self, merge: Merge) -> Ledger fails AmendmentRefused {
   spec wrong = (old @timelines).get(merge.wrong)
   spec right = (old @timelines).get(merge.right)
   claim succeeds == (old self).accepts_merge(merge)
@@ -290,24 +296,23 @@ pub fn Ledger.merged(take self, merge: Merge) -> Ledger fails CorrectionRefused 
     result.just_merged(merge)?.is_right_new == ((old self).timeline(merge.right) is none)
   }
 
-  source = @timelines.swap_remove(merge.wrong) else fail CorrectionRefused.unknown(merge.wrong)
-  if source.is_empty() { fail CorrectionRefused.unknown(merge.wrong) }
+  source = @timelines.swap_remove(merge.wrong) else fail AmendmentRefused.unknown(merge.wrong)
+  if source.is_empty() { fail AmendmentRefused.unknown(merge.wrong) }
   events = source.events()
   removal = merge.correction(merge.wrong, Edits.new(events, []))
   addition = merge.correction(merge.right, Edits.new([], events))
 
   @timelines[merge.wrong] = Timeline.new()
   timeline = @timelines.swap_remove(merge.right) else Timeline.new()
-  is_right_new = timeline.is_empty()
+  outcome = MergeOutcome { merge, is_right_new: timeline.is_empty() }
   @timelines[merge.right] = timeline.merged(source) catch misfit {
-    fail CorrectionRefused.misfit(merge.right, misfit)
+    fail AmendmentRefused.misfit(merge.right, misfit)
   }
 
   proof one_more_merge(@changes, merge)
-  @just_corrected[merge.wrong] = @corrections.size
+  @just_amended[merge.wrong] = Amendment { listed_at: @corrections.size, outcome }
   @corrections.push(removal)
-  @just_corrected[merge.right] = @corrections.size
-  @merges[merge.wrong] = MergeOutcome { addition: @corrections.size, is_right_new }
+  @just_amended[merge.right] = Amendment { listed_at: @corrections.size, outcome }
   @corrections.push(addition)
   @change_count += 1
   @changes = proof_only(@changes + [Change.merge(merge)])
@@ -315,9 +320,15 @@ pub fn Ledger.merged(take self, merge: Merge) -> Ledger fails CorrectionRefused 
 }
 
 // Returns none unless a merge with these IDs and this reason is the latest change to both of them.
-pub fn Ledger.just_merged(self, merge: Merge) -> MergeOutcome? {
-  outcome = try @merges.get(merge.wrong)
-  is_latest = @just_corrected.get(merge.right) == outcome.addition
-    and @just_corrected.get(merge.wrong) == outcome.addition - 1
-  if is_latest and @corrections[outcome.addition].reason == merge.reason { outcome } else { none }
+pub fn Ledger.just_merged(self, merge: Merge) -> read MergeOutcome? {
+  if @latest_outcome(merge.wrong, merge) is none { return none }
+  @latest_outcome(merge.right, merge)
+}
+
+// Returns none unless the member's latest change is this merge, at whatever time it was made.
+fn Ledger.latest_outcome(self, member: Member, merge: Merge) -> read MergeOutcome? {
+  outcome = try (try @just_amended.get(member)).outcome
+  made = outcome.merge
+  is_same = made.wrong == merge.wrong and made.right == merge.right and made.reason == merge.reason
+  if is_same { outcome } else { none }
 }

@@ -48,7 +48,7 @@ test "someone with no events left is out of the ledger until they go on duty" {
   expect ledger.sheet(member("ann")) is none
   expect ledger.corrected(
     correction(each("ann", "bob"), [], [start])
-  ) fails CorrectionRefused.unknown(_)
+  ) fails AmendmentRefused.unknown(_)
 
   ledger.apply(entry("ann", :on_duty, 50))
   expect ledger.sheet(member("ann"))?.latest?.at == 50
@@ -95,12 +95,14 @@ test "a merge is listed for both IDs, and earlier corrections stay under their o
   expect ledger.corrections_of(member("anne")) == [moved, correction("anne", [earlier_start])]
   expect ledger.corrections_of(member("ann")) == [correction("ann", [], [earlier_start])]
   expect ledger.uncorrected_part(moved) == moved
+  expect ledger.just_listed(member("anne")) == correction("anne", [earlier_start])
+  expect ledger.just_listed(member("ann")) == correction("ann", [], [earlier_start])
 }
 
 test "a merge needs the wrong ID to be in the ledger, and its events to fit" {
   ledger = on_duty("ann anne gone").corrected(correction("gone", [start]))
-  expect ledger.merged(merge_of(each("gone", "never"), "ann")) fails CorrectionRefused.unknown(_)
-  expect ledger.merged(merge_of("anne", "ann")) fails CorrectionRefused.misfit(_, _)
+  expect ledger.merged(merge_of(each("gone", "never"), "ann")) fails AmendmentRefused.unknown(_)
+  expect ledger.merged(merge_of("anne", "ann")) fails AmendmentRefused.misfit(_, _)
   expect ledger.merged(merge_of("anne", "gone")).times("gone") == [100]
 }
 
@@ -113,11 +115,13 @@ test "a merge is a repeat only with the same IDs and reason, and nothing since f
     expect ledger.just_merged(other) is none
   }
 
-  match each(0..4) {
+  match each(0..6) {
     0 => ledger.apply(entry("ann", :tie_up, 200))
     1 => ledger.apply(entry("anne", :on_duty, 200))
     2 => ledger = ledger.corrected(correction("ann", [start], [earlier_start]))
-    else => ledger = ledger.merged(merge_of("ann", "anne"))
+    3 => ledger = ledger.merged(merge_of("ann", "anne"))
+    4 => ledger = ledger.merged(merge_of("ann", "cy"))
+    else => ledger = ledger.merged(merge_of("bob", "anne"))
   }
 
   expect ledger.just_merged(merge) is none
@@ -168,7 +172,7 @@ test "tours under two IDs merge into the record of one, unless the IDs share an 
     if ledger.events("anne").is_empty() { continue }
 
     if ledger.events("anne").any(each => ledger.events("ann").has(each)) {
-      expect ledger.merged(merge_of("anne", "ann")) fails CorrectionRefused.misfit(_, _)
+      expect ledger.merged(merge_of("anne", "ann")) fails AmendmentRefused.misfit(_, _)
     } else {
       expect ledger.merged(merge_of("anne", "ann")).events("ann") == events[..=index]
     }
