@@ -40,7 +40,7 @@ claim never uses journal.correct except [commands.correct]
 claim never uses journal.merge except [commands.merge]
 
 // The log isn't opened, and so isn't recovered, until it has passed the check for lost records.
-claim before wal.open_blocking(_, _, _) { journal.check_nothing_lost returned _ }
+claim before wal.open_blocking(_, _, _) { journal.check_files_against_tally returned _ }
 
 // The journal is only ever added to. A checkpoint or a removal would break this.
 claim never uses files except [

@@ -2,7 +2,7 @@
 // replaced by a checkpoint, because the events themselves are the railroad's record.
 pub module
 
-part replay_proof
+part losses, replay_proof
 
 import bytes { Bytes }
 import error
@@ -83,60 +83,8 @@ fn check_exists(folder: Path) {
 // There's a record for the limits, and one for each change.
 fn record_count(ledger: Ledger) -> Int { 1 + ledger.change_count }
 
-fn check_complete(folder: Path, replayed: Ledger?) {
-  found = if replayed is some(ledger) { record_count(ledger) } else { 0 }
-  expected = tally.load(folder)
-  if found < expected { fail Problem.lost_records(found, expected) }
-}
-
 fn update_tally(folder: Path, ledger: Ledger) {
   tally.save(folder, record_count(ledger)) catch e { fail Problem.not_tallied(e) }
-}
-
-fn count_records(folder: Path) -> Int {
-  var count = 0
-  wal.read(folder, log_name, _ => {
-    count += 1
-    true
-  }) catch error.Error { cause: :damaged, .. } {
-    fail Problem.damaged
-  }
-
-  count
-}
-
-// The log can't be read with a file missing, so an empty one stands in for it meanwhile.
-fn count_with_stand_in(folder: Path, missing: Path, other: Path) -> Int {
-  // main's claim about files lets this function off, so here's all that it may touch.
-  claim never uses files except [files.read, io.create_new, io.remove]
-  claim before io.remove(path, _) { io.create_new(path: path) returned _ }
-  claim after io.create_new(path, _) returned _ { io.remove(path: path) called }
-
-  _ = io.create_new(missing, replacing: other)
-  count = count_records(folder) catch e {
-    io.remove(missing)
-    fail e
-  }
-
-  io.remove(missing)
-  count
-}
-
-// Leaves the files as they were.
-fn check_nothing_lost(folder: Path) {
-  expected = tally.load(folder)
-  if expected == 0 { return }
-
-  first: Path = "{folder}/{log_files[0]}"
-  second: Path = "{folder}/{log_files[1]}"
-  found = match (io.exists(first), io.exists(second)) {
-    (true, true) => count_records(folder)
-    (true, false) => count_with_stand_in(folder, missing: second, other: first)
-    (false, true) => count_with_stand_in(folder, missing: first, other: second)
-    (false, false) => 0
-  }
-
-  if found < expected { fail Problem.lost_records(found, expected) }
 }
 
 // After a crash, the records that were replayed aren't safe until the log has copied them.
@@ -144,13 +92,15 @@ fn open_log(folder: Path, edit ledger: Ledger?) -> wal.BlockingLog {
   claim if succeeds { last wal.BlockingLog.is_ok returned true }
 
   // Opening the log recovers it as if from a crash, which would make a loss permanent.
-  check_nothing_lost(folder)
+  check_files_against_tally(folder)
   log = wal.open_blocking(folder, log_name, saved => replay(edit ledger, saved))
   if not log.is_ok() {
     fail error.other("there's no disk space to recover the journal")
   }
 
-  check_complete(folder, ledger)
+  // That was a separate read. The ledger comes from this one, and mustn't lower the tally if a bad
+  // disk or a copy in progress has given it fewer records.
+  check_replay_against_tally(folder, ledger)
   log
 }
 
@@ -182,13 +132,10 @@ pub fn load(folder: Path) -> Ledger {
     log_name,
     saved => replay(edit replayed, saved),
   ) catch error.Error { cause: :missing, .. } {
-    // If a crash stopped `create` before it had made both files, nothing was written to either.
-    if log_files.any(name => io.stat("{folder}/{name}") is some(file) and file.size > 0) {
-      fail Problem.missing_file
-    }
+    check_never_written(folder)
   }
 
-  check_complete(folder, replayed)
+  check_replay_against_tally(folder, replayed)
   ledger = take replayed else fail Problem.no_ledger
 
   // A run that was killed may have left a record that a power cut could still take back.
