@@ -15,29 +15,22 @@ import store/ledgers { Ledger }
 import store/tally
 
 // No event, correction or merge is acknowledged until the store has said that it's on disk.
-claim before wording.acknowledgment(_, _, _) { journal.record returned _ }
-
-claim before reports.correction_acknowledgment(_, _, _) {
-  journal.correct returned _ or journal.merge returned _
+claim before wording.acknowledgment(_, _, _) {
+  any journal.commit(_, saved) returned _ { saved is :entry(_) }
 }
 
-// A ledger only changes by a replay, a commit, a correction or a merge, which the proof of replay
-// covers.
+claim before reports.correction_acknowledgment(_, _, _) {
+  any journal.commit(_, saved) returned _ { saved is :correction(_) | :merge(_) }
+}
+
+// A ledger only changes by a replay or a commit, which the proof of replay covers.
 claim never uses Ledger.apply except [journal.replay, journal.commit]
-claim never uses Ledger.corrected except [journal.replay, journal.correct]
-claim never uses Ledger.merged except [journal.replay, journal.merge]
+claim never uses Ledger.corrected except [journal.replay, journal.commit]
+claim never uses Ledger.merged except [journal.replay, journal.commit]
+claim never uses wal.BlockingLog.append except [journal.create, journal.commit]
 
-claim never uses wal.BlockingLog.append except [
-  journal.create,
-  journal.commit,
-  journal.correct,
-  journal.merge,
-]
-
-// Every event, correction and merge comes through a function that asks for --force.
-claim never uses journal.commit except [commands.record]
-claim never uses journal.correct except [commands.correct]
-claim never uses journal.merge except [commands.merge]
+// Every event, correction and merge comes through the function that asks for --force.
+claim never uses journal.commit except [commands.submit]
 
 // The log isn't opened, and so isn't recovered, until it has passed the check for lost records.
 claim before wal.open_blocking(_, _, _) { journal.check_files_against_tally returned _ }

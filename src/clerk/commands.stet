@@ -8,7 +8,7 @@ import hours/rest { Limits }
 import hours/timesheets { Event, Kind, Timesheet }
 import server/wal
 import store/journal
-import store/ledgers { Correction, AmendmentRefused, Entry, Ledger, Merge, Refused }
+import store/ledgers { Change, Correction, AmendmentRefused, Entry, Ledger, Merge, Refused }
 import store/members { Member }
 import store/tally
 import ./correction_doubts { adds_no_long_tour, find_correction_doubts, gives_no_long_tour }
@@ -81,36 +81,63 @@ fn now() -> Time {
   time_of(Clock.now()) else fail error.other("this machine's clock is wrong")
 }
 
-fn needs_force(doubts: [Text]) -> Failure {
-  :refused("{doubts.join("; ")} (use --force to record it anyway)")
+fn refuse_if_any(doubts: [Text]) {
+  if not doubts.is_empty() {
+    fail Failure.refused("{doubts.join("; ")} (use --force to record it anyway)")
+  }
+}
+
+// The doubts read the clock again, since the command may have had to wait for its turn.
+fn submit(folder: Path, change: Change, force: Bool) -> Ledger {
+  // Without --force, nothing is written that leaves a member with an event more than 12 hours past
+  // the tour limit, unless they already had it, at least as far past.
+  claim before wal.BlockingLog.append(_, _) {
+    force
+      or (last journal.make_if_approved(before, made) returned after and match made {
+        :entry(entry) => every member in entry.crew {
+          if before.sheet(member) is some(sheet) and sheet.open is some(open) {
+            entry.event.at - open.so_far.start <= before.limits.tour + 12 * 60
+          }
+        }
+        :correction(correction) => adds_no_long_tour(before, correction.crew, after)
+        :merge(merge) => gives_no_long_tour(before, merge.right, after)
+      })
+  }
+
+  journal.commit(
+    folder,
+    change,
+    approve_entry: (before, entry) => {
+      if force { return }
+      refuse_if_any(find_doubts(before, entry, now()).map(doubt => doubt.describe()))
+    },
+    approve_amendment: (before, listed, after) => {
+      if force { return }
+      doubts = find_correction_doubts(before, listed, after, now())
+      refuse_if_any(doubts.map(doubt => doubt.describe()))
+
+      // These steps have the proof above follow `commit` into its calls of these closures.
+      prove adds_no_long_tour(before, listed.crew, after)
+      prove if change is :merge(merge) { listed.crew.has(merge.right) }
+    },
+  )
 }
 
 fn record(folder: Path, crew: [Member], kind: Kind, given: EventOptions) -> Text {
   // What's acknowledged is what the store was given: this event, for all of this crew.
   claim if succeeds {
-    any journal.record(_, saved, _) returned _ {
-      saved.crew == Set.of(crew)
+    any journal.commit(_, change) returned _ {
+      change is :entry(saved)
+        and saved.crew == Set.of(crew)
         and saved.event.kind == kind
         and if given.at is some(at) { saved.event.at == at.time }
     }
   }
 
-  // Without --force, nothing is written that takes a tour more than 12 hours past the limit.
-  claim before journal.commit(_, current, added) {
-    given.force or every member in added.crew {
-      if current.sheet(member) is some(sheet) and sheet.open is some(open) {
-        added.event.at - open.so_far.start <= current.limits.tour + 12 * 60
-      }
-    }
-  }
+  claim before submit(_, _, force) { force == given.force }
 
   entry = Entry { crew: Set.of(crew), event: Event { kind, at: given.at?.time else now() } }
-  ledger = journal.record(folder, entry, (before, unrecorded) => {
-    if given.force { return }
-    doubts = find_doubts(before, unrecorded, now())
-    if not doubts.is_empty() { fail needs_force(doubts.map(doubt => doubt.describe())) }
-  })
-
+  ledger = submit(folder, :entry(entry), given.force)
   var text = ""
   for member in entry.crew {
     sheet = ledger.sheet(member) else panic("an event was just recorded")
@@ -120,30 +147,19 @@ fn record(folder: Path, crew: [Member], kind: Kind, given: EventOptions) -> Text
   text
 }
 
-// This reads the clock again, since the command may have waited for its turn since `made_at`.
-fn refuse_if_doubted(before: Ledger, correction: Correction, after: Ledger) {
-  claim if succeeds { adds_no_long_tour(before, correction.crew, after) }
-
-  doubts = find_correction_doubts(before, correction, after, now())
-  if not doubts.is_empty() { fail needs_force(doubts.map(doubt => doubt.describe())) }
-}
-
 fn correct(folder: Path, crew: [Member], given: CorrectOptions) -> Text {
   // What's acknowledged is what the store was given: these edits and this reason, for all of the
   // crew.
   claim if succeeds {
-    any journal.correct(_, saved, _) returned _ {
-      saved.crew == Set.of(crew) and saved.edits == given.edits() and saved.reason == given.reason
+    any journal.commit(_, change) returned _ {
+      change is :correction(saved)
+        and saved.crew == Set.of(crew)
+        and saved.edits == given.edits()
+        and saved.reason == given.reason
     }
   }
 
-  // Without --force, nothing is written that leaves an event more than 12 hours past the tour
-  // limit, unless it was already so by at least as much.
-  claim before wal.BlockingLog.append(_, _) {
-    given.force
-      or (last Ledger.corrected(current, made) returned changed
-        and adds_no_long_tour(current, made.crew, changed))
-  }
+  claim before submit(_, _, force) { force == given.force }
 
   correction = Correction {
     crew: Set.of(crew),
@@ -152,10 +168,7 @@ fn correct(folder: Path, crew: [Member], given: CorrectOptions) -> Text {
     made_at: now(),
   }
 
-  ledger = journal.correct(folder, correction, (before, uncorrected, after) => {
-    if not given.force { refuse_if_doubted(before, uncorrected, after) }
-  })
-
+  ledger = submit(folder, :correction(correction), given.force)
   var text = ""
   for member in correction.crew {
     text.add(reports.correction_acknowledgment(ledger.limits, member, ledger.sheet(member)))
@@ -167,25 +180,18 @@ fn correct(folder: Path, crew: [Member], given: CorrectOptions) -> Text {
 fn merge(folder: Path, given: MergeOptions) -> Text {
   // What's acknowledged is what the store was given: these IDs, this way round, and this reason.
   claim if succeeds {
-    any journal.merge(_, saved, _) returned _ {
-      saved.wrong == given.wrong and saved.right == given.right and saved.reason == given.reason
+    any journal.commit(_, change) returned _ {
+      change is :merge(saved)
+        and saved.wrong == given.wrong
+        and saved.right == given.right
+        and saved.reason == given.reason
     }
   }
 
-  // Without --force, nothing is written that leaves an event more than 12 hours past the tour
-  // limit, unless it was already so by at least as much under the right ID.
-  claim before wal.BlockingLog.append(_, _) {
-    given.force
-      or (last Ledger.merged(current, _) returned changed
-        and gives_no_long_tour(current, given.right, changed))
-  }
+  claim before submit(_, _, force) { force == given.force }
 
   request = Merge { wrong: given.wrong, right: given.right, reason: given.reason, made_at: now() }
-  ledger = journal.merge(folder, request, (before, addition, after) => {
-    prove addition.crew.has(given.right)  // This makes the proof above steadier.
-    if not given.force { refuse_if_doubted(before, addition, after) }
-  })
-
+  ledger = submit(folder, :merge(request), given.force)
   var text = ""
   for member in [given.wrong, given.right] {
     text.add(reports.correction_acknowledgment(ledger.limits, member, ledger.sheet(member)))

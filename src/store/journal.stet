@@ -9,7 +9,7 @@ import error
 import io
 import hours/rest { Limits }
 import server/wal
-import ./ledgers { Correction, Entry, Ledger, Merge, is_extended }
+import ./ledgers { Change, Correction, Entry, Ledger, Merge, is_extended }
 import ./tally
 import ./turns
 
@@ -28,6 +28,14 @@ pub type Problem =
   | damaged
   | lost_records(found: Int, expected: Int)
   | not_tallied(io.Error)  // The record is on disk all the same.
+
+fn record_of(change: Change) -> Record {
+  match change {
+    :entry(entry) => :entry(entry)
+    :correction(correction) => :correction(correction)
+    :merge(merge) => :merge(merge)
+  }
+}
 
 // Returns false if the record can't be read, or isn't one that could have been accepted here.
 fn replay(edit ledger: Ledger?, saved: [u8]) -> Bool {
@@ -146,88 +154,34 @@ pub fn load(folder: Path) -> Ledger {
   ledger
 }
 
-// Returns the ledger with the entry in it, once that's safely on disk. `approve` sees the part of
-// the entry that's new, and the ledger before it, and can stop it by failing.
-pub fn record<E>(folder: Path, entry: Entry, approve: fn(Ledger, Entry) fails E) -> Ledger {
-  // An entry is acknowledged only if it was committed, or nothing in it was new.
-  claim if succeeds {
-    last Ledger.unrecorded_part(entry: entry) returned part
-      and (part.crew.is_empty() or commit(entry: part) returned _)
-  }
-
-  // The clerk is answered from the ledger that the next replay will give: the one that was just
-  // replayed, with what was committed and nothing else.
-  claim if succeeds {
-    last Ledger.unrecorded_part(before, _) returned part
-      and if part.crew.is_empty() {
-        identical(result, before) and commit never called
-      } else {
-        is_extended(before, :entry(part), result) and commit.calls.size == 1
-      }
-  }
-
-  // The tally covers all that's acknowledged, even an entry that an interrupted run left.
-  claim if succeeds { tally.save(record_count: 1 + result.changes.size) returned _ }
-
-  check_exists(folder)
-  _lock = turns.wait_to_change(folder)
-  var replayed: Ledger? = none
-  var log = open_log(folder, edit replayed)
-  var ledger = take replayed else fail Problem.no_ledger
-
-  unrecorded = ledger.unrecorded_part(entry)
-  if not unrecorded.crew.is_empty() {
-    ledger.validate(unrecorded)  // Nobody is asked to approve what the rules refuse.
-    approve(ledger, unrecorded)
-    commit(edit log, edit ledger, unrecorded)
-  }
-
-  update_tally(folder, ledger)
-  ledger
-}
-
-// If this fails, the ledger may be ahead of the log, and has to be dropped.
-fn commit(edit log: wal.BlockingLog, edit ledger: Ledger, entry: Entry) {
-  // Nothing is written that a replay would refuse, and success means that the entry is on disk.
-  claim before wal.BlockingLog.append(_, _) { Ledger.apply(entry: entry) returned _ }
-  claim if succeeds {
-    wal.BlockingLog.append(record: bytes.encode(Record.entry(entry))) returned _
-  }
-
-  // The log and the ledger each gain this entry, once.
-  claim wal.BlockingLog.append.calls.size <= 1
-  claim if succeeds { is_extended(old ledger, :entry(entry), ledger) }
-
-  ledger.apply(entry)
-  log.append(bytes.encode(Record.entry(entry)))
-}
-
-// Returns the ledger with the correction made, once that's safely on disk. `approve` sees the part
-// of it that's new, between the ledgers before and after, and can stop it by failing.
-pub fn correct<E>(
+// Returns the ledger with the change made, once that's safely on disk. The part of it that's new is
+// first shown to one of the two functions, which can stop it by failing.
+pub fn commit<E>(
   folder: Path,
-  correction: Correction,
-  approve: fn(Ledger, Correction, Ledger) fails E,
+  given: Change,
+  approve_entry: fn(Ledger, Entry) fails E,
+  approve_amendment: fn(Ledger, Correction, Ledger) fails E,
 ) -> Ledger {
-  // A correction is one record, so the log has all of it or none. It's written only once the rules
-  // have accepted it.
+  // A change is one record, so the log has it for everyone that it names or for nobody. Nothing is
+  // written that a replay would refuse.
   claim wal.BlockingLog.append.calls.size <= 1
   claim before wal.BlockingLog.append(_, saved) {
-    last Ledger.corrected(_, made) returned _ and saved == bytes.encode(Record.correction(made))
+    last make_if_approved(_, change) returned _ and saved == bytes.encode(record_of(change))
   }
 
   // It's acknowledged only once all that's new in it is on disk, and from the ledger that the next
-  // replay will give.
+  // replay will give: the one that was just replayed, with that part and nothing else.
   claim if succeeds {
-    last Ledger.uncorrected_part(before, correction) returned part
-      and if part.crew.is_empty() {
-        identical(result, before) and wal.BlockingLog.append never called
+    last Ledger.new_part(before, given) returned part
+      and if part is some(change) {
+        is_extended(before, change, result)
+          and wal.BlockingLog.append(record: bytes.encode(record_of(change))) returned _
       } else {
-        is_extended(before, :correction(part), result)
-          and wal.BlockingLog.append(record: bytes.encode(Record.correction(part))) returned _
+        identical(result, before) and wal.BlockingLog.append never called
       }
   }
 
+  // The tally covers all that's acknowledged, even a change that an interrupted run left.
   claim if succeeds { tally.save(record_count: 1 + result.changes.size) returned _ }
 
   check_exists(folder)
@@ -236,60 +190,50 @@ pub fn correct<E>(
   var log = open_log(folder, edit replayed)
   var ledger = take replayed else fail Problem.no_ledger
 
-  uncorrected = ledger.uncorrected_part(correction)
-  if not uncorrected.crew.is_empty() {
-    after = ledger.corrected(uncorrected)
-    approve(ledger, uncorrected, after)
-    log.append(bytes.encode(Record.correction(uncorrected)))
-    ledger = after
+  if ledger.new_part(given) is some(change) {
+    ledger = make_if_approved(ledger, change, approve_entry, approve_amendment)
+    log.append(bytes.encode(record_of(change)))
   }
 
   update_tally(folder, ledger)
   ledger
 }
 
-// Returns the ledger with the merge made, once that's safely on disk. `approve` sees the correction
-// that adds the events, between the ledgers before and after, and can stop it by failing.
-pub fn merge<E>(
-  folder: Path,
-  given: Merge,
-  approve: fn(Ledger, Correction, Ledger) fails E,
+// Nobody is asked to approve what the rules refuse. An entry is shown with just the ledger before
+// it, which saves a copy. An amendment is shown as it's listed, between the ledgers before and
+// after. For a merge, that's the right ID's addition.
+fn make_if_approved<E>(
+  take ledger: Ledger,
+  change: Change,
+  approve_entry: fn(Ledger, Entry) fails E,
+  approve_amendment: fn(Ledger, Correction, Ledger) fails E,
 ) -> Ledger {
-  // A merge is one record, so the log has it for both IDs or for neither. It's written only once
-  // the rules have accepted it.
-  claim wal.BlockingLog.append.calls.size <= 1
-  claim before wal.BlockingLog.append(_, saved) {
-    Ledger.merged(merge: given) returned _ and saved == bytes.encode(Record.merge(given))
-  }
-
-  // Unless it's a repeat, it's acknowledged only once it's on disk, and from the ledger that the
-  // next replay will give.
+  claim if succeeds { is_extended(old ledger, change, result) }
   claim if succeeds {
-    last Ledger.just_merged(before, given) returned outcome
-      and if outcome is none {
-        is_extended(before, :merge(given), result)
-          and wal.BlockingLog.append(record: bytes.encode(Record.merge(given))) returned _
-      } else {
-        identical(result, before) and wal.BlockingLog.append never called
-      }
+    match change {
+      :entry(entry) => (old ledger).accepts(entry)
+      :correction(correction) => (old ledger).accepts_correction(correction)
+      :merge(merge) => (old ledger).accepts_merge(merge)
+    }
   }
 
-  claim if succeeds { tally.save(record_count: 1 + result.changes.size) returned _ }
-
-  check_exists(folder)
-  _lock = turns.wait_to_change(folder)
-  var replayed: Ledger? = none
-  var log = open_log(folder, edit replayed)
-  var ledger = take replayed else fail Problem.no_ledger
-
-  if ledger.just_merged(given) is none {
-    after = ledger.merged(given)
-    addition = after.just_listed(given.right) else panic("the merge was just made")
-    approve(ledger, addition, after)
-    log.append(bytes.encode(Record.merge(given)))
-    ledger = after
+  match change {
+    :entry(entry) => {
+      ledger.validate(entry)
+      approve_entry(ledger, entry)
+      ledger.apply(entry)
+      ledger
+    }
+    :correction(correction) => {
+      after = ledger.corrected(correction)
+      approve_amendment(ledger, correction, after)
+      after
+    }
+    :merge(merge) => {
+      after = ledger.merged(merge)
+      addition = after.just_listed(merge.right) else panic("the merge was just made")
+      approve_amendment(ledger, addition, after)
+      after
+    }
   }
-
-  update_tally(folder, ledger)
-  ledger
 }

@@ -10,17 +10,19 @@ data Vetoed {}
 
 const start = Event { kind: :on_duty, at: 100 }
 
-fn add(new_entry: Entry) -> Ledger {
-  record("data", new_entry, (_, _) => {})
+fn approve(change: Change) -> Ledger {
+  commit("data", change, (_, _) => {}, (_, _, _) => {})
 }
 
-fn make(given: Correction) -> Ledger {
-  correct("data", given, (_, _, _) => {})
+fn veto(change: Change) -> Ledger {
+  commit("data", change, (_, _) => fail Vetoed {}, (_, _, _) => fail Vetoed {})
 }
 
-fn make_merge(given: Merge) -> Ledger {
-  merge("data", given, (_, _, _) => {})
-}
+fn add(given: Entry) -> Ledger { approve(:entry(given)) }
+
+fn make(given: Correction) -> Ledger { approve(:correction(given)) }
+
+fn make_merge(given: Merge) -> Ledger { approve(:merge(given)) }
 
 // A Ledger has no `==`, since one of its fields is only for proofs.
 fn contents(ledger: Ledger) -> (Limits, Map<Member, Timesheet>) {
@@ -39,7 +41,7 @@ test "an entry that's refused, vetoed or repeated adds nothing" {
   create("data", limits)
   before = contents(add(entry("ann", :on_duty, 100)))
   expect add(entry("bob ann", :on_duty, 200)) fails Refused { .. }
-  expect record("data", entry("bob", :on_duty, 200), (_, _) => fail Vetoed {}) fails Vetoed {}
+  expect veto(:entry(entry("bob", :on_duty, 200))) fails Vetoed {}
   expect contents(add(entry("ann", :on_duty, 100))) == before
   expect contents(load("data")) == before
 }
@@ -59,7 +61,7 @@ test "a correction that's refused, vetoed or repeated adds nothing" {
   _ = add(entry("ann bob", :on_duty, 100))
   before = contents(make(correction("ann", [start])))
   expect make(correction("bob cy", [start])) fails AmendmentRefused.unknown(_)
-  expect correct("data", correction("bob", [start]), (_, _, _) => fail Vetoed {}) fails Vetoed {}
+  expect veto(:correction(correction("bob", [start]))) fails Vetoed {}
   expect contents(make(correction("ann", [start]))) == before
   expect contents(load("data")) == before
   expect load("data").corrections.size == 1
@@ -79,7 +81,7 @@ test "a merge that's refused or vetoed adds nothing" {
   create("data", limits)
   before = contents(add(entry("ann anne", :on_duty, 100)))
   expect make_merge(merge_of("anne", "ann")) fails AmendmentRefused.misfit(_, _)
-  expect merge("data", merge_of("anne", "cy"), (_, _, _) => fail Vetoed {}) fails Vetoed {}
+  expect veto(:merge(merge_of("anne", "cy"))) fails Vetoed {}
   expect contents(load("data")) == before
 }
 
@@ -87,7 +89,7 @@ test "a repeated merge needs no approval, and adds nothing" {
   create("data", limits)
   _ = add(entry("anne", :on_duty, 100))
   first = make_merge(merge_of("anne", "ann"))
-  again = merge("data", merge_of("anne", "ann"), (_, _, _) => fail Vetoed {})
+  again = veto(:merge(merge_of("anne", "ann")))
   expect contents(again) == contents(first)
   expect load("data").change_count == 2
 }

@@ -291,6 +291,11 @@ pub fn Ledger.merged(take self, merge: Merge) -> Ledger fails AmendmentRefused {
       and merge.is_listed_as(result.corrections[size + 1], merge.right, [], source.listed())
   }
 
+  // The right ID's addition can be found again, to be approved.
+  claim if succeeds {
+    result.just_listed(merge.right) is some(listed) and listed.crew.has(merge.right)
+  }
+
   // It's now a repeat, and the right ID is called new exactly if it wasn't in the ledger.
   claim if succeeds {
     result.just_merged(merge)?.is_right_new == ((old self).timeline(merge.right) is none)
@@ -331,4 +336,43 @@ fn Ledger.latest_outcome(self, member: Member, merge: Merge) -> read MergeOutcom
   made = outcome.merge
   is_same = made.wrong == merge.wrong and made.right == merge.right and made.reason == merge.reason
   if is_same { outcome } else { none }
+}
+
+// Returns the part of a change that isn't a repeat, or none if it all is.
+pub fn Ledger.new_part(self, change: Change) -> Change? {
+  claim match change {
+    :entry(entry) => {
+      spec part = @unrecorded_part(entry)
+      if part.crew.is_empty() {
+        result is none
+      } else {
+        identical(result, some(Change.entry(part)))
+      }
+    }
+    :correction(correction) => {
+      spec part = @uncorrected_part(correction)
+      if part.crew.is_empty() {
+        result is none
+      } else {
+        identical(result, some(Change.correction(part)))
+      }
+    }
+    :merge(merge) => if @just_merged(merge) is none {
+      identical(result, some(change))
+    } else {
+      result is none
+    }
+  }
+
+  match change {
+    :entry(entry) => {
+      part = @unrecorded_part(entry)
+      if part.crew.is_empty() { none } else { :entry(part) }
+    }
+    :correction(correction) => {
+      part = @uncorrected_part(correction)
+      if part.crew.is_empty() { none } else { :correction(part) }
+    }
+    :merge(merge) => if @just_merged(merge) is none { change } else { none }
+  }
 }

@@ -4,7 +4,7 @@ part of journal
 import hours/calendar { Month }
 import hours/rest { next_call }
 import hours/tours { month_totals }
-import ./ledgers { Change, timeline_from }
+import ./ledgers { timeline_from }
 import ./members { Member }
 
 pub proof fn record_reads_back(record: Record) {
@@ -43,9 +43,8 @@ proof fn timelines_agree(a: Ledger, b: Ledger) {
   equal_changes_agree(a.changes, b.changes)
 }
 
-// Offers any changes to a new ledger, and gives `replay` the bytes that `create`, `commit`,
-// `correct` and `merge` write for those that are accepted. Nothing calls this. It's here for its
-// claim.
+// Offers any changes to a new ledger, and gives `replay` the bytes that `create` and `commit` write
+// for those that are accepted. Nothing calls this. It's here for its claim.
 pub fn replay_agrees(limits: Limits, offered: [Change]) -> ProofOnly<Bool> {
   claim result
 
@@ -57,21 +56,13 @@ pub fn replay_agrees(limits: Limits, offered: [Change]) -> ProofOnly<Bool> {
       and has_same_record(live, again)
       and live.changes == again.changes
 
-    record = match change {
-      :entry(entry) => {
-        live.apply(entry) catch _ { continue }
-        Record.entry(entry)
-      }
-      :correction(correction) => {
-        live = (copy live).corrected(correction) catch _ { continue }
-        Record.correction(correction)
-      }
-      :merge(merge) => {
-        live = (copy live).merged(merge) catch _ { continue }
-        Record.merge(merge)
-      }
+    match change {
+      :entry(entry) => live.apply(entry) catch _ { continue }
+      :correction(correction) => live = (copy live).corrected(correction) catch _ { continue }
+      :merge(merge) => live = (copy live).merged(merge) catch _ { continue }
     }
 
+    record = record_of(change)
     proof record_reads_back(record)
     if not replay(edit replayed, bytes.encode(record)) { return proof_only(false) }
     proof if replayed is some(again) { timelines_agree(live, again) }
