@@ -2,7 +2,7 @@
 part long_tour_proof
 
 import hours/calendar { Time, format_minutes, format_time }
-import hours/rest { Limits, rest_end }
+import hours/rest { Limits, next_calls }
 import hours/timelines { Timeline, is_orderly }
 import hours/timesheets { Event }
 import store/ledgers { Correction, Ledger }
@@ -37,23 +37,21 @@ fn find_overruns(limits: Limits, timeline: Timeline) -> Map<Occurrence, Int> {
   claim has_long_tours(result, limits, timeline.listed(), timeline.listed().size)
 
   events = timeline.events()
-  sheet = timeline.timesheet()
-  var overruns = Map<Occurrence, Int>(), start = 0, call = 0, finished = 0
+  calls = next_calls(limits, timeline.timesheet())
+  var overruns = Map<Occurrence, Int>(), start = 0, finished = 0
   for index, event in events {
     invariant start == last_start(events[..index])
     invariant has_long_tours(overruns, limits, events, index)
 
     if event.kind is :on_duty {
       start = event.at
+      call = calls[finished]
       if event.at < call { overruns[occurrence_at(events, index)] = call }
     } else if event.at - start > limits.tour + max_overrun {
       overruns[occurrence_at(events, index)] = event.at - start
     }
 
-    if event.kind is :off_duty {
-      call = max(call, rest_end(limits, sheet, finished))
-      finished += 1
-    }
+    if event.kind is :off_duty { finished += 1 }
   }
 
   overruns

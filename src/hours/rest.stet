@@ -66,8 +66,30 @@ pub fn rest_end(limits: Limits, sheet: Timesheet, index: Int) -> Int {
   sheet.finished[index].end + required_rest(limits, sheet, index)
 }
 
+// Lists the next call as it stood before any tour, and then after each release. The latest tour
+// doesn't settle it, since someone who was called early is still owed the older rest.
+pub fn next_calls(limits: Limits, sheet: Timesheet) -> List<Int> {
+  claim result.size == sheet.finished.size + 1
+  claim every count in 0..result.size { is_call_after(limits, sheet, count, result[count]) }
+
+  var calls: List<Int> = [0]
+  for index in 0..sheet.finished.size {
+    invariant calls.size == index + 1
+    invariant every count in 0..calls.size { is_call_after(limits, sheet, count, calls[count]) }
+
+    calls.push(max(calls[index], rest_end(limits, sheet, index)))
+  }
+
+  calls
+}
+
+// Whether this is when the last of the rests after the first `count` tours ends.
+pub spec fn is_call_after(limits: Limits, sheet: Timesheet, count: Int, call: Int) -> Bool {
+  (every index in 0..count { call >= rest_end(limits, sheet, index) })
+    and (call == 0 or any index in 0..count { call == rest_end(limits, sheet, index) })
+}
+
 // Returns the first minute at which the crew member may be called, or none until they're released.
-// The last tour doesn't settle it, since someone who was called early is still owed the older rest.
 pub fn next_call(limits: Limits, sheet: Timesheet) -> Int? {
   claim (result is none) == (sheet.open is not none)
 
@@ -86,7 +108,5 @@ pub fn next_call(limits: Limits, sheet: Timesheet) -> Int? {
   }
 
   if sheet.open is not none { return none }
-  var call = 0
-  for index in 0..sheet.finished.size { call = max(call, rest_end(limits, sheet, index)) }
-  call
+  next_calls(limits, sheet)[sheet.finished.size]
 }

@@ -66,6 +66,7 @@ test "a short tour during a long rest doesn't bring the next call forward" {
     (:off_duty, "01-04T20:00"),
   ])
   expect next_call(limits, sheet) == at("01-05T10:00")
+  expect next_calls(limits, sheet) == [0, at("01-05T10:00"), at("01-05T10:00")]
 }
 
 test "there's no next call during a tour, and no wait before the first" {
