@@ -11,7 +11,9 @@ import store/journal
 import store/ledgers { Change, Correction, AmendmentRefused, Entry, Ledger, Merge, Refused }
 import store/members { Member }
 import store/tally
-import ./correction_doubts { adds_no_long_tour, find_correction_doubts, gives_no_long_tour }
+import ./correction_doubts {
+  crew_has_no_new_long_tour, find_correction_doubts, member_has_no_new_long_tour,
+}
 import ./doubts { find_doubts }
 import ./options { Command, CorrectOptions, EventOptions, MergeOptions }
 import ./reports
@@ -99,8 +101,8 @@ fn submit(folder: Path, change: Change, force: Bool) -> Ledger {
             entry.event.at - open.so_far.start <= before.limits.tour + 12 * 60
           }
         }
-        :correction(correction) => adds_no_long_tour(before, correction.crew, after)
-        :merge(merge) => gives_no_long_tour(before, merge.right, after)
+        :correction(correction) => crew_has_no_new_long_tour(before, correction.crew, after)
+        :merge(merge) => member_has_no_new_long_tour(before, merge.right, after)
       })
   }
 
@@ -117,7 +119,7 @@ fn submit(folder: Path, change: Change, force: Bool) -> Ledger {
       refuse_if_any(doubts.map(doubt => doubt.describe()))
 
       // These steps have the proof above follow `commit` into its calls of these closures.
-      prove adds_no_long_tour(before, listed.crew, after)
+      prove crew_has_no_new_long_tour(before, listed.crew, after)
       prove if change is :merge(merge) { listed.crew.has(merge.right) }
     },
   )

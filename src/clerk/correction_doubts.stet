@@ -1,19 +1,17 @@
 // What a correction would leave that a clerk has to confirm with --force.
 part long_tour_proof
 
-import hours/calendar { Time, format_minutes, format_time }
+import hours/calendar { Time, format_time }
 import hours/rest { Limits, next_calls }
 import hours/timelines { Timeline, is_orderly }
 import hours/timesheets { Event }
 import store/ledgers { Correction, Ledger }
 import store/members { Member }
-import ./doubts { max_overrun }
+import ./doubts { Doubt, is_very_long }
 import ./options { format_event }
-import ./wording { describe_call }
 
-type Concern = in_future(now: Time) | resting(until: Int) | long_tour(length: Int)
-
-internal data CorrectionDoubt { member: Member, event: Event, concern: Concern }
+// A correction can put many events in doubt, so each is named.
+internal data DoubtedEvent { member: Member, event: Event, doubt: Doubt }
 
 // One of a member's events. A correction removes the later of two alike, and neither it nor a merge
 // can add one that the member has, so an event that stays has as many alike before it as it had.
@@ -31,14 +29,13 @@ fn occurrence_at(events: [Event], index: Int) -> Occurrence {
   Occurrence { event, alike_before: events[minute_start..index].count(other => other == event) }
 }
 
-// Finds each on-duty in required rest, with the rest's end, and each other event that's too far
-// past the tour limit, with the tour's length by then. In both cases a larger number is worse.
-fn find_overruns(limits: Limits, timeline: Timeline) -> Map<Occurrence, Int> {
+// Finds each on-duty in required rest, and each other event that's too far past the tour limit.
+fn find_overruns(limits: Limits, member: Member, timeline: Timeline) -> Map<Occurrence, Doubt> {
   claim has_long_tours(result, limits, timeline.listed(), timeline.listed().size)
 
   events = timeline.events()
   calls = next_calls(limits, timeline.timesheet())
-  var overruns = Map<Occurrence, Int>(), start = 0, finished = 0
+  var overruns = Map<Occurrence, Doubt>(), start = 0, finished = 0
   for index, event in events {
     invariant start == last_start(events[..index])
     invariant has_long_tours(overruns, limits, events, index)
@@ -46,9 +43,11 @@ fn find_overruns(limits: Limits, timeline: Timeline) -> Map<Occurrence, Int> {
     if event.kind is :on_duty {
       start = event.at
       call = calls[finished]
-      if event.at < call { overruns[occurrence_at(events, index)] = call }
-    } else if event.at - start > limits.tour + max_overrun {
-      overruns[occurrence_at(events, index)] = event.at - start
+      if event.at < call {
+        overruns[occurrence_at(events, index)] = :resting(member, call)
+      }
+    } else if is_very_long(limits, event.at - start) {
+      overruns[occurrence_at(events, index)] = :long_tour(member, event.at - start)
     }
 
     if event.kind is :off_duty { finished += 1 }
@@ -57,20 +56,31 @@ fn find_overruns(limits: Limits, timeline: Timeline) -> Map<Occurrence, Int> {
   overruns
 }
 
+fn is_no_worse(doubt: Doubt, than: Doubt?) -> Bool {
+  match (doubt, than) {
+    (:resting(_, until), some(:resting(_, was))) => until <= was
+    (:long_tour(_, length), some(:long_tour(_, was))) => length <= was
+    else => false
+  }
+}
+
 // Leaves out the events that were already in doubt by at least as much.
-fn worse_overruns(limits: Limits, before: Timeline, after: Timeline) -> Map<Occurrence, Int> {
+fn worse_overruns(
+  limits: Limits,
+  member: Member,
+  before: Timeline,
+  after: Timeline,
+) -> Map<Occurrence, Doubt> {
   claim if result.is_empty() {
-    has_no_new_long_tour(limits, before.listed(), after.listed())
+    events_have_no_new_long_tour(limits, before.listed(), after.listed())
   }
 
-  known = find_overruns(limits, before)
-  var overruns = find_overruns(limits, after)
+  known = find_overruns(limits, member, before)
+  var overruns = find_overruns(limits, member, after)
   spec found = overruns
-  overruns.retain(
-    (occurrence, amount) => not (known.get(occurrence) is some(was) and was >= amount)
-  )
+  overruns.retain((occurrence, doubt) => not is_no_worse(doubt, than: known.get(occurrence)))
   prove if overruns.is_empty() {
-    every occurrence, amount in found { known.get(occurrence) is some(was) and was >= amount }
+    every occurrence, doubt in found { is_no_worse(doubt, than: known.get(occurrence)) }
   }
 
   overruns
@@ -82,36 +92,34 @@ internal fn find_correction_doubts(
   correction: Correction,
   after: Ledger,
   now: Time,
-) -> List<CorrectionDoubt> {
-  claim if result.is_empty() { adds_no_long_tour(before, correction.crew, after) }
+) -> List<DoubtedEvent> {
+  claim if result.is_empty() { crew_has_no_new_long_tour(before, correction.crew, after) }
 
-  var doubts = List<CorrectionDoubt>()
+  var doubts = List<DoubtedEvent>()
   for member in correction.crew {
     // An event that stays is no further in the future than it was.
     for event in correction.edits.added {
       if event.at > now {
-        doubts.push(CorrectionDoubt { member, event, concern: :in_future(now) })
+        doubts.push(DoubtedEvent { member, event, doubt: :in_future(now) })
       }
     }
 
     // A merge may add events for someone who has none.
     was = before.timeline(member) else Timeline.new()
     timeline = after.timeline(member) else continue
-    for occurrence, amount in worse_overruns(before.limits, was, timeline) {
-      event = occurrence.event
-      concern: Concern = if event.kind is :on_duty { :resting(amount) } else { :long_tour(amount) }
-      doubts.push(CorrectionDoubt { member, event, concern })
+    for occurrence, doubt in worse_overruns(before.limits, member, was, timeline) {
+      doubts.push(DoubtedEvent { member, event: occurrence.event, doubt })
     }
   }
 
   doubts
 }
 
-internal fn CorrectionDoubt.describe(self) -> Text {
+internal fn DoubtedEvent.describe(self) -> Text {
   event = format_event(@event)
-  match @concern {
-    :in_future(now) => "{@member}'s {event} is in the future, since it's now {format_time(now)}"
-    :resting(until) => "{@member} is resting until {describe_call(until)} at {event}"
-    :long_tour(length) => "{@member}'s tour would be {format_minutes(length)} long at {event}"
+  if @doubt is :in_future(now) {
+    "{@member}'s {event} is in the future, since it's now {format_time(now)}"
+  } else {
+    "{@doubt.describe()} at {event}"
   }
 }

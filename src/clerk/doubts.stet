@@ -1,19 +1,23 @@
 // Events that the ledger can hold, but that are more likely a slip than the truth. A clerk has to
 // confirm these with --force.
 import hours/calendar { Time, format_minutes, format_time }
-import hours/rest { next_call, rest_end }
+import hours/rest { Limits, next_call, rest_end }
 import store/ledgers { Entry, Ledger }
 import store/members { Member }
 import ./wording { describe_call }
 
 // How far a tour may run past the tour limit, in minutes, before it's doubted.
-internal const max_overrun = 12 * 60
+const max_overrun = 12 * 60
 
 internal type Doubt =
   | in_future(now: Time)  // A mistyped year would shut out all of the member's later events.
   | resting(member: Member, until: Int)
   | repeated(member: Member)  // It may be a command given twice, or really have happened twice.
   | long_tour(member: Member, length: Int)  // The event may be typed late, or with a wrong date.
+
+internal fn is_very_long(limits: Limits, tour_length: Int) -> Bool {
+  tour_length > limits.tour + max_overrun
+}
 
 // Lists every doubt, since --force overrides them all at once.
 internal fn find_doubts(ledger: Ledger, entry: Entry, now: Time) -> List<Doubt> {
@@ -88,7 +92,7 @@ internal fn find_doubts(ledger: Ledger, entry: Entry, now: Time) -> List<Doubt> 
 
     if sheet.open is some(open) {
       length = entry.event.at - open.so_far.start
-      if length > ledger.limits.tour + max_overrun { doubts.push(:long_tour(member, length)) }
+      if is_very_long(ledger.limits, length) { doubts.push(:long_tour(member, length)) }
     }
   }
 
