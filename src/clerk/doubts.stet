@@ -2,7 +2,7 @@
 // confirm these with --force.
 import hours/calendar { Time, format_minutes, format_time }
 import hours/rest { Limits, next_call, rest_end }
-import store/ledgers { Entry, Ledger }
+import store/ledgers { Entry, Ledger, count_in }
 import store/members { Member }
 import ./wording { describe_call }
 
@@ -46,9 +46,7 @@ internal fn find_doubts(ledger: Ledger, entry: Entry, now: Time) -> List<Doubt> 
 
   // So is everyone who has the event already.
   claim every member in entry.crew {
-    if ledger.sheet(member) is some(sheet) and sheet.has_in_latest_minute(entry.event) {
-      result.has(:repeated(member))
-    }
+    if count_in(ledger.timeline(member), entry.event) > 0 { result.has(:repeated(member)) }
   }
 
   // So is everyone whose tour would be more than 12 hours past the limit, with its whole length.
@@ -68,9 +66,8 @@ internal fn find_doubts(ledger: Ledger, entry: Entry, now: Time) -> List<Doubt> 
         and entry.event.at < until
         and ledger.sheet(member) is some(sheet)
         and next_call(ledger.limits, sheet) == until
-      :repeated(member) => entry.crew.has(member)
-        and ledger.sheet(member) is some(sheet)
-        and sheet.has_in_latest_minute(entry.event)
+      :repeated(member) =>
+        entry.crew.has(member) and count_in(ledger.timeline(member), entry.event) > 0
       :long_tour(member, length) => entry.crew.has(member)
         and length - ledger.limits.tour > 12 * 60
         and ledger.sheet(member) is some(sheet)
@@ -82,8 +79,11 @@ internal fn find_doubts(ledger: Ledger, entry: Entry, now: Time) -> List<Doubt> 
   var doubts = List<Doubt>()
   if entry.event.at > now { doubts.push(:in_future(now)) }
   for member in entry.crew {
-    sheet = ledger.sheet(member) else continue
-    if sheet.has_in_latest_minute(entry.event) { doubts.push(:repeated(member)) }
+    // Time order keeps an older event from being recorded twice, but not one of the latest minute.
+    timeline = ledger.timeline(member) else continue
+    if timeline.has(entry.event) { doubts.push(:repeated(member)) }
+
+    sheet = timeline.timesheet()
     if entry.event.kind is :on_duty
         and next_call(ledger.limits, sheet) is some(call)
         and entry.event.at < call {

@@ -43,6 +43,12 @@ pub fn Timeline.is_empty(self) -> Bool {
   @minutes.is_empty()
 }
 
+pub fn Timeline.has(self, event: Event) -> Bool {
+  claim result == (@count(event) > 0)
+
+  @minutes.get(event.at) is some(kinds) and kinds.has(event.kind)
+}
+
 fn last_event(minute: Minute) -> Event? { Event { kind: try minute.value.last(), at: minute.key } }
 
 pub fn Timeline.latest(self) -> Event? {

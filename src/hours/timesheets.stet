@@ -7,8 +7,6 @@ import ./tours { Activity, Tour, is_in_order }
 pub type Kind = on_duty | tie_up | transport_start | transport_end | off_duty
 pub data Event { kind: Kind, at: Time }
 
-const kind_count = Kind.all.size
-
 pub type Refusal =
   | out_of_order(latest: Time)
   | not_on_duty
@@ -21,7 +19,6 @@ pub type Timesheet {
   pub readonly finished: List<Tour> = [],
   pub readonly open: OpenTour? = none,
   pub readonly latest: Event? = none,
-  pub readonly in_latest_minute: [Bool; kind_count] = [false; kind_count],  // By Kind
 }
   // No two tours overlap.
   claim is_in_order(@finished)
@@ -123,14 +120,6 @@ pub fn Timesheet.record(edit self, event: Event) fails Refusal {
       and (open.activity is :riding) == (event.kind is :transport_start)
   }
 
-  // Each event is remembered until there's one in a later minute.
-  claim if succeeds {
-    every other: Event {
-      @has_in_latest_minute(other)
-        == (other == event or (other.at == event.at and (old self).has_in_latest_minute(other)))
-    }
-  }
-
   if @refusal(event) is some(reason) { fail reason }
   tour = match @open {
     some(open) => open.so_far.continued(open.activity, event.at)
@@ -144,14 +133,7 @@ pub fn Timesheet.record(edit self, event: Event) fails Refusal {
     @finished.push(tour)
   }
 
-  if @latest?.at != event.at { @in_latest_minute = [false; kind_count] }
-  @in_latest_minute[Int(event.kind)] = true
   @latest = event
-}
-
-// Time order keeps an older event from being recorded twice, but not one of these.
-pub fn Timesheet.has_in_latest_minute(self, event: Event) -> Bool {
-  @latest?.at == event.at and @in_latest_minute[Int(event.kind)]
 }
 
 // Returns the open tour as it stands at `at`, supposing that nothing has changed since its latest
