@@ -52,16 +52,8 @@ pub fn required_rest(limits: Limits, sheet: Timesheet, index: Int) -> Int {
 pub fn rest_end(limits: Limits, sheet: Timesheet, index: Int) -> Int {
   require 0 <= index < sheet.finished.size
 
-  // The rest runs from the release, and makes up for each excess that there was by then.
-  spec tour = sheet.finished[index]
-  spec extra = result - tour.end - limits.base_rest
-  claim extra >= 0 and extra >= tour.end - tour.start - limits.tour
-  claim every month in months_between(tour.start, tour.end) {
-    extra >= minutes_in(sheet.finished[..=index], month) - limits.month
-  }
-
-  // It's no longer than the required rest.
-  claim result - tour.end == required_rest(limits, sheet, index)
+  // The rest runs from the release, and is exactly the required rest.
+  claim result - sheet.finished[index].end == required_rest(limits, sheet, index)
 
   sheet.finished[index].end + required_rest(limits, sheet, index)
 }

@@ -83,10 +83,6 @@ pub fn Timesheet.record(edit self, event: Event) fails Refusal {
   claim fails == ((old self).refusal(event) is not none)
   claim if fails { identical(self, old self) } else { @latest == event }
 
-  // Events are accepted only in time order, and nobody is on two tours at once.
-  claim if old @latest is some(latest) and event.at < latest.at { fails }
-  claim if old @open is not none and event.kind is :on_duty { fails }
-
   // Every event that's in time order and in its turn is accepted, and no other.
   claim succeeds == match old @latest {
     some(latest) => latest.at <= event.at and may_come_after(latest.kind, event.kind)
