@@ -7,7 +7,6 @@ import io
 import system
 import clerk/commands
 import clerk/options { Options }
-import clerk/reports
 import clerk/wording
 import server/wal
 import store/journal
@@ -15,11 +14,11 @@ import store/ledgers { Ledger }
 import store/tally
 
 // No event, correction or merge is acknowledged until the store has said that it's on disk.
-claim before wording.acknowledgment(_, _, _) {
+claim before wording.event_acknowledgment(_, _, _) {
   any journal.commit(_, saved) returned _ { saved is :entry(_) }
 }
 
-claim before reports.correction_acknowledgment(_, _, _) {
+claim before wording.amendment_acknowledgment(_, _) {
   any journal.commit(_, saved) returned _ { saved is :correction(_) | :merge(_) }
 }
 
@@ -68,9 +67,7 @@ fn main() -> u8 {
     }
   }
 
-  io.write_stdout(output) catch e {
-    return report(3, "the command was carried out, but its output was lost: {e}")
-  }
+  io.write_stdout(output) catch e { return report(3, wording.describe_lost_output(e)) }
 
   0
 }

@@ -8,7 +8,7 @@ import hours/rest { Limits }
 import hours/timesheets { Event, Kind, Timesheet }
 import server/wal
 import store/journal
-import store/ledgers { Change, Correction, AmendmentRefused, Entry, Ledger, Merge, Refused }
+import store/ledgers { AmendmentRefused, Change, Correction, Entry, Ledger, Merge, Refused }
 import store/members { Member }
 import store/tally
 import ./correction_doubts {
@@ -29,23 +29,11 @@ pub fn run(folder: Path, command: Command) -> Text fails Failure {
       Failure(failure) => failure
       Refused(refused) => Failure.refused(wording.describe_refusal(refused))
       AmendmentRefused(refused) => Failure.refused(wording.describe_amendment_refusal(refused))
-      journal.Problem(:no_ledger) =>
-        Failure.broken("there's no ledger there: check --data, or start one with init")
-      journal.Problem(:other_limits(limits)) =>
-        Failure.refused("the ledger already exists, with {wording.describe_limits(limits)}")
-      journal.Problem(:missing_file) => Failure.broken(
-        "one of the journal's two files is missing: init replaces it if it was only the spare"
-      )
-      journal.Problem(:damaged) => Failure.broken(
-        "the journal is damaged, in journal.0 or journal.1. Keep both files unchanged, "
-          + "and restore a backup"
-      )
-      journal.Problem(:lost_records(found, expected)) => Failure.broken(
-        "the journal has lost records, and has {found} of {expected}: restore a backup, "
-          + "or delete the file {tally.file_name} to go on without them"
-      )
-      journal.Problem(:not_tallied(reason)) =>
-        Failure.broken("the command was carried out, but should be repeated: {reason}")
+      journal.Problem(problem) => {
+        message = wording.describe_problem(problem)
+        if problem is :other_limits(_) { Failure.refused(message) } else { Failure.broken(message) }
+      }
+      tally.Damaged(_) => Failure.broken(wording.damaged_tally)
       error.Error(reason) => Failure.broken(reason.operator_message())
       io.Error(reason) => Failure.broken("{reason}")
     }
@@ -56,7 +44,7 @@ fn dispatch(folder: Path, command: Command) -> Text {
   match command {
     :init(given) => {
       journal.create(folder, given.limits())
-      "The ledger is ready, with {wording.describe_limits(given.limits())}\n"
+      wording.init_acknowledgment(given.limits())
     }
     :on_duty(crew, given) => record(folder, crew, :on_duty, given)
     :tie_up(crew, given) => record(folder, crew, :tie_up, given)
@@ -80,13 +68,11 @@ fn dispatch(folder: Path, command: Command) -> Text {
 }
 
 fn now() -> Time {
-  time_of(Clock.now()) else fail error.other("this machine's clock is wrong")
+  time_of(Clock.now()) else fail Failure.broken(wording.wrong_clock)
 }
 
 fn refuse_if_any(doubts: [Text]) {
-  if not doubts.is_empty() {
-    fail Failure.refused("{doubts.join("; ")} (use --force to record it anyway)")
-  }
+  if not doubts.is_empty() { fail Failure.refused(wording.ask_for_force(doubts)) }
 }
 
 // The doubts read the clock again, since the command may have had to wait for its turn.
@@ -111,12 +97,13 @@ fn submit(folder: Path, change: Change, force: Bool) -> Ledger {
     change,
     approve_entry: (before, entry) => {
       if force { return }
-      refuse_if_any(find_doubts(before, entry, now()).map(doubt => doubt.describe()))
+      doubts = find_doubts(before, entry, now())
+      refuse_if_any(doubts.map(doubt => wording.describe_doubt(doubt)))
     },
     approve_amendment: (before, listed, after) => {
       if force { return }
       doubts = find_correction_doubts(before, listed, after, now())
-      refuse_if_any(doubts.map(doubt => doubt.describe()))
+      refuse_if_any(doubts.map(doubted => wording.describe_doubted_event(doubted)))
 
       // These steps have the proof above follow `commit` into its calls of these closures.
       prove crew_has_no_new_long_tour(before, listed.crew, after)
@@ -143,7 +130,7 @@ fn record(folder: Path, crew: [Member], kind: Kind, given: EventOptions) -> Text
   var text = ""
   for member in entry.crew {
     sheet = ledger.sheet(member) else panic("an event was just recorded")
-    text.add(wording.acknowledgment(ledger.limits, member, sheet))
+    text.add(wording.event_acknowledgment(ledger.limits, member, sheet))
   }
 
   text
@@ -171,12 +158,7 @@ fn correct(folder: Path, crew: [Member], given: CorrectOptions) -> Text {
   }
 
   ledger = submit(folder, :correction(correction), given.force)
-  var text = ""
-  for member in correction.crew {
-    text.add(reports.correction_acknowledgment(ledger.limits, member, ledger.sheet(member)))
-  }
-
-  text
+  wording.amendment_acknowledgment(ledger, correction.crew.keys())
 }
 
 fn merge(folder: Path, given: MergeOptions) -> Text {
@@ -194,11 +176,7 @@ fn merge(folder: Path, given: MergeOptions) -> Text {
 
   request = Merge { wrong: given.wrong, right: given.right, reason: given.reason, made_at: now() }
   ledger = submit(folder, :merge(request), given.force)
-  var text = ""
-  for member in [given.wrong, given.right] {
-    text.add(reports.correction_acknowledgment(ledger.limits, member, ledger.sheet(member)))
-  }
-
+  var text = wording.amendment_acknowledgment(ledger, [given.wrong, given.right])
   outcome = ledger.just_merged(request) else panic("the merge was just made")
   if outcome.is_right_new { text.add(wording.newcomer_line(given.right)) }
   text

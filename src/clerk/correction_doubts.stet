@@ -1,14 +1,13 @@
 // What a correction would leave that a clerk has to confirm with --force.
 part long_tour_proof
 
-import hours/calendar { Time, format_time }
+import hours/calendar { Time }
 import hours/rest { Limits, next_calls }
 import hours/timelines { Timeline, is_orderly }
 import hours/timesheets { Event }
 import store/ledgers { Correction, Ledger }
 import store/members { Member }
 import ./doubts { Doubt, is_very_long }
-import ./options { format_event }
 
 // A correction can put many events in doubt, so each is named.
 internal data DoubtedEvent { member: Member, event: Event, doubt: Doubt }
@@ -113,13 +112,4 @@ internal fn find_correction_doubts(
   }
 
   doubts
-}
-
-internal fn DoubtedEvent.describe(self) -> Text {
-  event = format_event(@event)
-  if @doubt is :in_future(now) {
-    "{@member}'s {event} is in the future, since it's now {format_time(now)}"
-  } else {
-    "{@doubt.describe()} at {event}"
-  }
 }

@@ -1,6 +1,7 @@
 import hours/helpers { at }
 import hours/timesheets { Kind }
 import store/helpers as store_helpers { correction, entry, limits }
+import ./wording { describe_doubted_event }
 
 fn events_of(pairs: [(Kind, Str)]) -> List<Event> {
   pairs.map(((kind, time)) => Event { kind, at: at(time) })
@@ -17,7 +18,7 @@ fn doubts_about(
   for event in events_of(recorded) { ledger.apply(entry("ann", event.kind, event.at)) }
   given = correction("ann", events_of(removed), events_of(added))
   find_correction_doubts(ledger, given, ledger.corrected(given), now: at("03-01T00:00"))
-    .map(doubt => doubt.describe())
+    .map(doubt => describe_doubted_event(doubt))
 }
 
 test "only an added event is doubted for being in the future" {

@@ -1,10 +1,9 @@
 // Events that the ledger can hold, but that are more likely a slip than the truth. A clerk has to
 // confirm these with --force.
-import hours/calendar { Time, format_minutes, format_time }
+import hours/calendar { Time }
 import hours/rest { Limits, next_call, rest_end }
 import store/ledgers { Entry, Ledger, count_in }
 import store/members { Member }
-import ./wording { describe_call }
 
 // How far a tour may run past the tour limit, in minutes, before it's doubted.
 const max_overrun = 12 * 60
@@ -97,13 +96,4 @@ internal fn find_doubts(ledger: Ledger, entry: Entry, now: Time) -> List<Doubt> 
   }
 
   doubts
-}
-
-internal fn Doubt.describe(self) -> Text {
-  match self {
-    :in_future(now) => "that time is in the future, since it's now {format_time(now)}"
-    :resting(member, until) => "{member} is resting until {describe_call(until)}"
-    :repeated(member) => "{member} already has this event, earlier in the same minute"
-    :long_tour(member, length) => "{member}'s tour would be {format_minutes(length)} long"
-  }
 }

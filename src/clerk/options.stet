@@ -7,6 +7,7 @@ import hours/edits { Edits }
 import hours/rest { Limits }
 import hours/timesheets { Event, Kind }
 import store/members { Member }
+import ./wording { command_name, format_event }
 
 // Records crews' duty and limbo time, and works out their rest.
 pub data Options {
@@ -100,18 +101,6 @@ pub GivenTime is FromText {
   misfit = "must be a time with its offset, such as 2027-01-07T12:30Z or 2027-01-07T06:30-06:00"
 
   fn read(text: Str) -> GivenTime? { GivenTime { time: try parse_time(text) } }
-}
-
-table command_name(kind: Kind) -> Str {
-  :on_duty         => "on-duty"
-  :tie_up          => "tie-up"
-  :transport_start => "transport-start"
-  :transport_end   => "transport-end"
-  :off_duty        => "off-duty"
-}
-
-internal fn format_event(event: Event) -> Text {
-  "{command_name(event.kind)}@{format_time(event.at)}"
 }
 
 pub GivenEvent is Shown {

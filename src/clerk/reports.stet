@@ -7,21 +7,10 @@ import hours/timesheets { Event, Timesheet }
 import hours/tours { Tour, month_totals }
 import store/ledgers { Correction }
 import store/members { Member }
-import ./options { format_event }
-import ./wording { describe_activity, describe_call, describe_unknown }
+import ./wording { describe_activity, describe_call, describe_next_call, format_event }
 
 internal fn next_call_report(limits: Limits, member: Member, sheet: Timesheet) -> Text {
-  call = next_call(limits, sheet) else return "{member} is on a tour, and can't be called\n"
-  "{member} may next be called at {describe_call(call)}\n"
-}
-
-internal fn correction_acknowledgment(limits: Limits, member: Member, sheet: Timesheet?) -> Text {
-  answer = match sheet {
-    some(corrected) => next_call_report(limits, member, corrected)
-    none => "{describe_unknown(member)}\n"
-  }
-
-  "{member}'s record is corrected\n  {answer}"
+  "{describe_next_call(limits, member, sheet)}\n"
 }
 
 fn status(limits: Limits, sheet: Timesheet, at: Time) -> Text {

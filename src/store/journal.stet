@@ -27,6 +27,7 @@ pub type Problem =
   | missing_file
   | damaged
   | lost_records(found: Int, expected: Int)
+  | no_room_to_recover
   | not_tallied(io.Error)  // The record is on disk all the same.
 
 fn record_of(change: Change) -> Record {
@@ -102,9 +103,7 @@ fn open_log(folder: Path, edit ledger: Ledger?) -> wal.BlockingLog {
   // Opening the log recovers it as if from a crash, which would make a loss permanent.
   check_files_against_tally(folder)
   log = wal.open_blocking(folder, log_name, saved => replay(edit ledger, saved))
-  if not log.is_ok() {
-    fail error.other("there's no disk space to recover the journal")
-  }
+  if not log.is_ok() { fail Problem.no_room_to_recover }
 
   // That was a separate read. The ledger comes from this one, and mustn't lower the tally if a bad
   // disk or a copy in progress has given it fewer records.

@@ -3,11 +3,12 @@
 // are synced, and so may be too low but never too high. A ledger from an earlier build has none.
 pub module
 
-import error
 import io
 
 // This sorts before the journal's files, so that a copy that goes by name takes it first.
 pub const file_name = "acknowledged"
+
+pub data Damaged {}
 
 fn path_in(folder: Path) -> Path { "{folder}/{file_name}" }
 
@@ -15,9 +16,7 @@ internal fn exists(folder: Path) -> Bool { io.exists(path_in(folder)) }
 
 internal fn load(folder: Path) -> Int {
   text = io.read_text(path_in(folder)) catch io.Error { reason: :missing, .. } { return 0 }
-  text.trim().to_int() else fail error.other(
-    "the file {file_name} is damaged: delete it, and the next event replaces it"
-  )
+  text.trim().to_int() else fail Damaged {}
 }
 
 pub fn save(folder: Path, record_count: Int) {
