@@ -1,8 +1,6 @@
 // Correcting a record, through the real main on a simulated machine.
 import server/scenarios { run_command }
-import ./helpers { output_of, refusal, with_ledger, with_machine }
-
-const advice = "(use --force to record it anyway)"
+import ./helpers { advice, output_of, refusal, with_ledger, with_machine }
 
 fn with_finished_tour(scene: fn()) {
   with_ledger(() => {

@@ -1,7 +1,6 @@
 // Kills, power cuts, failing disks and clerks who work at the same time.
-import io
 import server/scenarios { check_all_or_nothing, check_concurrent, run_command }
-import ./main
+import ./helpers { with_machine, with_stopped_date }
 
 const reads: List<Text> = [
   "history ann",
@@ -26,19 +25,8 @@ const journal_files: List<Text> = ["data/journal.0", "data/journal.1", "data/jou
 
 // A correction shows when it was made, and a fault can put off its second try to the next minute.
 // With the date stopped, runs can still be compared exactly.
-type StoppedDate {}
-
-StoppedDate is Clock {
-  fn now(self) -> Moment { Moment.from_seconds(1_800_000_000) }
-  forward monotonic, monotonic_micros
-}
-
-fn main_at_fixed_date() -> u8 {
-  with Clock = StoppedDate {} { main.main() }
-}
-
 fn with_crew_on_duty(scene: fn()) {
-  scenarios.run(main_at_fixed_date, autostart: false, () => {
+  with_stopped_date(() => {
     expect run_command("init").exit_code == 0
     expect run_command("on-duty ann bob --at 2020-01-04T06:00Z").exit_code == 0
     scene()
@@ -82,7 +70,7 @@ test "an event whose acknowledgment is lost is kept, and can be repeated" with s
 }
 
 test "whatever fails, init can be run again" with scenarios {
-  scenarios.run(main.main, autostart: false, () => {
+  with_machine(() => {
     check_all_or_nothing("init", reads: ["next-call ann"], ignored_files: journal_files)
   })
 }
@@ -104,32 +92,4 @@ test "two commands at once act as if one ran after the other" (
 ) with scenarios {
   set_time_limit(180s)
   with_crew_on_duty(() => check_concurrent(first.arguments, second.arguments, reads: reads))
-}
-
-// Otherwise it could answer from an event that's written, but that a failed sync then takes back.
-test "a question waits while another clerk is recording" with scenarios {
-  with_crew_on_duty(() => {
-    question = scenarios.main_host().run_function(() => {
-      _lock = io.lock("data/")
-      waiting = scenarios.start_command("next-call ann")
-      expect waiting.wait_for_exit(10s) is none
-      waiting
-    })
-
-    expect question.wait_for_exit(10s) == 0
-  })
-}
-
-test "a damaged record is reported, and never skipped" with scenarios {
-  with_crew_on_duty(() => {
-    var saved = scenarios.read_file_bytes("data/journal.0") else panic("there's no journal")
-    saved[saved.find_bytes("BOB") else panic("BOB wasn't saved")] = 'R'
-    scenarios.write_file("data/journal.0", saved)
-    for command in ["next-call ann", "on-duty cy", "init"] {
-      result = run_command(command)
-      expect result.exit_code == 3 and result.stderr.contains("damaged")
-    }
-
-    expect scenarios.read_file_bytes("data/journal.0") == saved
-  })
 }

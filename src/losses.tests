@@ -1,8 +1,8 @@
-// A ledger whose files were cut short, wiped or deleted, as by a bad copy or a bad disk.
+// A ledger whose files were damaged, cut short, wiped or deleted, as by a bad copy or disk.
 import file_details
 import io
 import server/scenarios { run_command }
-import ./main
+import ./helpers { oldest_history, oldest_records, with_ledger, with_oldest_journal }
 
 const events: List<Text> = [
   "on-duty ann --at 2020-01-04T06:00Z",
@@ -11,8 +11,7 @@ const events: List<Text> = [
 ]
 
 fn with_ann_on_tour(scene: fn()) {
-  scenarios.run(main.main, autostart: false, () => {
-    expect run_command("init").exit_code == 0
+  with_ledger(() => {
     for event in events { expect run_command(event).exit_code == 0 }
     scene()
   })
@@ -85,6 +84,21 @@ test "a journal with a file missing isn't taken for no ledger" with scenarios {
     result = run_command("next-call ann")
     expect result.exit_code == 3
     expect result.stderr.contains("one of the journal's two files is missing")
+  })
+}
+
+test "a damaged record is reported, and never skipped" with scenarios {
+  with_ledger(() => {
+    expect run_command("on-duty ann bob --at 2020-01-04T06:00Z").exit_code == 0
+    var saved = contents("data/journal.0")
+    saved[saved.find_bytes("BOB") else panic("BOB wasn't saved")] = 'R'
+    scenarios.write_file("data/journal.0", saved)
+    for command in ["next-call ann", "on-duty cy", "init"] {
+      result = run_command(command)
+      expect result.exit_code == 3 and result.stderr.contains("damaged")
+    }
+
+    expect scenarios.read_file_bytes("data/journal.0") == saved
   })
 }
 
@@ -235,5 +249,41 @@ test "a tally that can't be saved leaves the event recorded, and says so" with s
     scenarios.main_host().run_function(() => file_details.chmod("data/acknowledged", 0o600))
     expect run_command(release).exit_code == 0
     expect scenarios.read_file("data/acknowledged") == "5\n"
+  })
+}
+
+// The rest use the oldest journal in golden/, which has no tally.
+test "a flipped bit anywhere in the records is reported, and the file is left alone"
+    with scenarios {
+  with_oldest_journal(() => {
+    last_id = oldest_records.find_last('A') else panic("ANN wasn't saved")
+    for at in 0..last_id + "ANN".size {
+      var damaged = copy oldest_records
+      damaged[at] ^= 1
+      scenarios.write_file("data/journal.0", damaged)
+      for command in ["next-call ann", "on-duty cy"] {
+        result = run_command(command)
+        expect result.exit_code == 3 and result.stderr.contains("damaged")
+      }
+
+      expect scenarios.read_file_bytes("data/journal.0") == damaged
+    }
+  })
+}
+
+test "a ledger whose records were deleted never starts again empty" with scenarios {
+  with_oldest_journal(() => {
+    scenarios.remove_file("data/journal.0")
+    for command in ["next-call ann", "on-duty ann", "init", "on-duty ann", "next-call ann"] {
+      expect run_command(command).exit_code == 3
+    }
+  })
+}
+
+test "a ledger whose spare file was deleted loses nothing" with scenarios {
+  with_oldest_journal(() => {
+    scenarios.remove_file("data/journal.1")
+    expect run_command("on-duty cy").exit_code == 0
+    expect run_command("history ann").stdout == oldest_history
   })
 }

@@ -1,6 +1,6 @@
 // These tests run the real main on a simulated machine.
 import server/scenarios { CommandResult, run_command }
-import ./helpers { output_of, refusal, with_ledger, with_machine }
+import ./helpers { advice, output_of, refusal, with_ledger, with_machine }
 
 test "a tour that ends in limbo past the limit" with scenarios {
   with_ledger(() => {
@@ -73,9 +73,8 @@ test "a command that's repeated after another in the same minute needs --force" 
     arrival = "transport-end ann --at 2020-01-04T17:00Z"
     _ = output_of(arrival)
     _ = output_of("transport-start ann --at 2020-01-04T17:00Z")
-    expect run_command(arrival) == refusal(
-      "ANN already has this event, earlier in the same minute (use --force to record it anyway)"
-    )
+    expect run_command(arrival)
+      == refusal("ANN already has this event, earlier in the same minute {advice}")
 
     question = "hours ann --at 2020-01-04T17:30Z"
     expect output_of(question).contains("is in transport")
@@ -223,8 +222,7 @@ test "history lists the finished tours and the months" with scenarios {
 
 test "history shows each rest with the monthly excess that there was at its release"
     with scenarios {
-  with_machine(() => {
-    expect run_command("init --month-limit 20h").exit_code == 0
+  with_ledger("--month-limit 20h", () => {
     for (start, end) in [
       ("01-04T00:00", "01-04T12:00"),
       ("01-06T00:00", "01-06T09:00"),
@@ -283,7 +281,7 @@ test "a tour that starts during required rest needs --force" with scenarios {
     _ = output_of("on-duty ann bob --at 2020-01-04T00:00Z")
     _ = output_of("off-duty ann bob --at 2020-01-04T18:00Z")
     expect run_command("on-duty cy ann --at 2020-01-05T09:59Z")
-      == refusal("ANN is resting until 2020-01-05T10:00Z (use --force to record it anyway)")
+      == refusal("ANN is resting until 2020-01-05T10:00Z {advice}")
     _ = output_of("on-duty bob --at 2020-01-05T10:00Z")
 
     // An overlap can't be forced.
@@ -306,7 +304,6 @@ test "the clerk is told everything that --force would override" with scenarios {
     future = "that time is in the future, since it's now 2027-03-01T09:00Z"
     ann = "ANN is resting until 2027-03-01T17:00Z"
     bob = "BOB is resting until 2027-03-01T18:00Z"
-    advice = "(use --force to record it anyway)"
     expect run_command("on-duty ann cy bob") == refusal("{ann}; {bob} {advice}")
     expect run_command("on-duty ann --at 2027-03-01T09:05Z") == refusal("{future}; {ann} {advice}")
   })
@@ -317,8 +314,7 @@ test "a tour more than 12 hours past the limit needs --force at each event" with
     _ = output_of("on-duty ann --at 2020-01-04T06:00Z")
     for verb in ["tie-up", "transport-start", "transport-end", "off-duty"] {
       command = "{verb} ann --at 2020-01-05T06:01Z"
-      expect run_command(command)
-        == refusal("ANN's tour would be 24h01m long (use --force to record it anyway)")
+      expect run_command(command) == refusal("ANN's tour would be 24h01m long {advice}")
       forced = output_of("{command} --force")
       expect output_of(command) == forced
     }
@@ -335,11 +331,10 @@ test "each long tour is listed with the other doubts, and stops the whole crew" 
     expect run_command("off-duty ann cy bob --at 2027-03-01T09:05Z") == refusal(
       "that time is in the future, since it's now 2027-03-01T09:00Z; "
         + "ANN's tour would be 8760h00m long; BOB's tour would be 60h00m long "
-        + "(use --force to record it anyway)"
+        + advice
     )
 
-    expect run_command("off-duty cy bob")
-      == refusal("BOB's tour would be 59h55m long (use --force to record it anyway)")
+    expect run_command("off-duty cy bob") == refusal("BOB's tour would be 59h55m long {advice}")
     expect output_of("next-call cy") == "CY is on a tour, and can't be called\n"
   })
 }
@@ -375,7 +370,7 @@ test "a new year's eve with a low monthly limit, a mistyped ID and a late releas
 
       """
     expect run_command("off-duty ann --at 2027-01-01T20:01Z")
-      == refusal("ANN's tour would be 24h01m long (use --force to record it anyway)")
+      == refusal("ANN's tour would be 24h01m long {advice}")
     expect output_of("off-duty ann --at 2027-01-01T20:00Z") == """
       ANN went off duty at 2027-01-01T20:00Z
         on duty 24h00m, limbo 0h00m, rest 22h00m, next call 2027-01-02T18:00Z
@@ -400,9 +395,8 @@ test "a time defaults to the clock's minute, and the next minute is in the futur
   with_ledger(() => {
     expect output_of("on-duty ann")
       == "ANN went on duty at 2027-03-01T09:00Z\n  ANN is new to the ledger\n"
-    expect run_command("tie-up ann --at 2027-03-01T09:01Z") == refusal(
-      "that time is in the future, since it's now 2027-03-01T09:00Z (use --force to record it anyway)"
-    )
+    expect run_command("tie-up ann --at 2027-03-01T09:01Z")
+      == refusal("that time is in the future, since it's now 2027-03-01T09:00Z {advice}")
 
     scenarios.wait(1h)
     expect output_of("hours ann").starts_with("ANN has 11h00m left at 2027-03-01T10:00Z")

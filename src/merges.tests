@@ -1,8 +1,6 @@
 // Merging a mistyped ID into the right one, through the real main on a simulated machine.
 import server/scenarios { run_command }
-import ./helpers { output_of, refusal, with_ledger }
-
-const advice = "(use --force to record it anyway)"
+import ./helpers { advice, output_of, refusal, with_ledger }
 
 fn work(crew: Str, from: Str, until: Str) {
   _ = output_of("on-duty {crew} --at 2027-{from}Z --force")

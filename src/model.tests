@@ -1,7 +1,7 @@
 // Compares the commands with a slow model of the spec, which writes down every minute. The model
 // shares no code with the program.
 import server/scenarios { run_command }
-import ./main
+import ./helpers { with_ledger }
 
 // The model's clock starts at 2020-01-31T20:00Z, and the limits are small, so that a few steps can
 // pass both of them and cross into February.
@@ -499,11 +499,8 @@ fn compare_with_model(steps: [Step], stretch: Int = 1) -> List<Person> {
 }
 
 fn with_small_limits(scene: fn()) {
-  scenarios.run(main.main, autostart: false, () => {
-    limits = "--tour-limit {length(tour_limit)} --month-limit {length(month_limit)}"
-    expect run_command("init {limits} --base-rest {length(base_rest)}").exit_code == 0
-    scene()
-  })
+  limits = "--tour-limit {length(tour_limit)} --month-limit {length(month_limit)}"
+  with_ledger("{limits} --base-rest {length(base_rest)}", scene)
 }
 
 // Takes the turns with a power cut after each, and then asks about both people, named or not.
@@ -655,8 +652,7 @@ data Move { choice: u8, is_a_minute_later: Bool }
 // This doesn't use the model's rule for a repeat. With no base rest, nothing else is in doubt.
 test "repeating any earlier command without --force records nothing" (moves: [Move; 8])
     with scenarios {
-  scenarios.run(main.main, autostart: false, () => {
-    expect run_command("init --base-rest 0h").exit_code == 0
+  with_ledger("--base-rest 0h", () => {
     var person = Person { id: "ANN" }, at = 0, given = List<Text>()
     for move in moves {
       allowed = person.allowed()

@@ -62,6 +62,21 @@ test "a change waits only for the questions that had begun" (change: Change, boa
   })
 }
 
+// Otherwise it could answer from an event that's written, but that a failed sync then takes back.
+test "a question waits while another clerk is recording" with scenarios {
+  with_ledger(() => {
+    _ = output_of("on-duty ann bob --at 2020-01-04T06:00Z")
+    question = scenarios.main_host().run_function(() => {
+      _lock = io.lock("data/")
+      waiting = scenarios.start_command("next-call ann")
+      expect waiting.wait_for_exit(10s) is none
+      waiting
+    })
+
+    expect question.wait_for_exit(10s) == 0
+  })
+}
+
 test "questions run side by side" with scenarios {
   with_slow_questions(() => {
     expect 1s <= time_taken(() => { _ = tasks.map_index(6, _ => output_of("next-call ann")) }) < 2s
