@@ -6,11 +6,12 @@ pub const hour = 60
 // Reads a time in 2027, such as "01-07T06:30".
 pub fn at(text: Str) -> Time { parse_time("2027-{text}Z") else panic("not a time") }
 
-pub fn sheet_of(events: [(Kind, Str)]) -> Timesheet {
-  var sheet = Timesheet.new()
-  for (kind, text) in events {
-    sheet.record(Event { kind, at: at(text) }) catch _ { panic("the event was refused") }
-  }
+pub fn events_of(pairs: [(Kind, Time)]) -> List<Event> {
+  pairs.map(((kind, time)) => Event { kind, at: time })
+}
 
+pub fn sheet_of(pairs: [(Kind, Time)]) -> Timesheet {
+  var sheet = Timesheet.new()
+  for event in events_of(pairs) { sheet.record(event) }
   sheet
 }

@@ -5,21 +5,22 @@ import ./timesheets { Event }
 const limits = Limits { tour: 12 * hour, month: 20 * hour, base_rest: 10 * hour }
 
 test "the time left runs down during duty and limbo alike, and stops at nothing" {
-  sheet = sheet_of([(:on_duty, "01-04T06:00"), (:tie_up, "01-04T16:00")])
+  sheet = sheet_of([(:on_duty, at("01-04T06:00")), (:tie_up, at("01-04T16:00"))])
   expect remaining(limits, sheet, at("01-04T16:00")) == Remaining { tour: 120, month: 600 }
   expect remaining(limits, sheet, at("01-04T17:59")) == Remaining { tour: 1, month: 481 }
   expect remaining(limits, sheet, at("01-05T12:00")) == Remaining { tour: 0, month: 0 }
 }
 
 test "the month can leave less than a tour, unless its unused time lasts until midnight" {
-  sheet = sheet_of([(:on_duty, "01-04T06:00"), (:off_duty, "01-04T17:00")])
+  sheet = sheet_of([(:on_duty, at("01-04T06:00")), (:off_duty, at("01-04T17:00"))])
   expect time_left(limits, sheet, at("01-31T14:59")) == 9 * hour
   expect time_left(limits, sheet, at(each("01-31T15:00", "01-31T23:59", "02-01T00:00")))
     == 12 * hour
 }
 
 test "someone who has used up the month has no time left until the next one begins" {
-  sheet = sheet_of([(:on_duty, "01-04T00:00"), (:off_duty, each("01-04T20:00", "01-04T20:01"))])
+  sheet =
+    sheet_of([(:on_duty, at("01-04T00:00")), (:off_duty, at(each("01-04T20:00", "01-04T20:01")))])
   expect time_left(limits, sheet, at("01-31T23:59")) == 0
   expect time_left(limits, sheet, at("02-01T00:00")) == 12 * hour
 }
@@ -38,7 +39,7 @@ test "the next month's limit counts too, even after the year 9999" {
 }
 
 test "an open tour counts toward a new month from midnight" {
-  sheet = sheet_of([(:on_duty, "01-31T20:00")])
+  sheet = sheet_of([(:on_duty, at("01-31T20:00"))])
   expect remaining(limits, sheet, at("02-01T01:00")) == Remaining { tour: 420, month: 1140 }
 }
 

@@ -6,7 +6,8 @@ const limits = Limits { tour: 12 * hour, month: 20 * hour, base_rest: 10 * hour 
 
 // Returns by how much the last rest is lengthened, given each tour's start and release.
 fn extra_rest(periods: [(Str, Str)]) -> Int {
-  sheet = sheet_of(periods.flat_map(((start, end)) => [(:on_duty, start), (:off_duty, end)]))
+  sheet =
+    sheet_of(periods.flat_map(((start, end)) => [(:on_duty, at(start)), (:off_duty, at(end))]))
   required_rest(limits, sheet, periods.size - 1) - limits.base_rest
 }
 
@@ -17,8 +18,11 @@ test "a tour that only reaches the limit gets the base rest" {
 }
 
 test "limbo counts toward the limit" {
-  sheet =
-    sheet_of([(:on_duty, "01-04T06:00"), (:tie_up, "01-04T17:00"), (:off_duty, "01-04T19:30")])
+  sheet = sheet_of([
+    (:on_duty, at("01-04T06:00")),
+    (:tie_up, at("01-04T17:00")),
+    (:off_duty, at("01-04T19:30")),
+  ])
   expect next_call(limits, sheet) == at("01-05T07:00")
 }
 
@@ -39,11 +43,11 @@ test "the larger excess counts when both limits are passed" {
 
 test "a tour that crosses into a new month is split between the two" {
   sheet = sheet_of([
-    (:on_duty, "01-04T00:00"),
-    (:off_duty, "01-04T12:00"),
-    (:on_duty, "01-31T15:00"),
-    (:tie_up, "01-31T23:00"),
-    (:off_duty, "02-01T02:00"),
+    (:on_duty, at("01-04T00:00")),
+    (:off_duty, at("01-04T12:00")),
+    (:on_duty, at("01-31T15:00")),
+    (:tie_up, at("01-31T23:00")),
+    (:off_duty, at("02-01T02:00")),
   ])
   january = month_totals(sheet.finished, month_of(at("01-01T00:00")))
   february = month_totals(sheet.finished, month_of(at("02-01T00:00")))
@@ -53,24 +57,24 @@ test "a tour that crosses into a new month is split between the two" {
 }
 
 test "a tour that touches three months gets the excess of the one in the middle" {
-  sheet = sheet_of([(:on_duty, "01-31T23:00"), (:off_duty, "03-01T01:00")])
+  sheet = sheet_of([(:on_duty, at("01-31T23:00")), (:off_duty, at("03-01T01:00"))])
   no_tour_limit = Limits { ..limits, tour: last_time }
   expect required_rest(no_tour_limit, sheet, 0) == (10 + 28 * 24 - 20) * hour
 }
 
 test "a short tour during a long rest doesn't bring the next call forward" {
   sheet = sheet_of([
-    (:on_duty, "01-04T00:00"),
-    (:off_duty, "01-04T18:00"),
-    (:on_duty, "01-04T19:00"),
-    (:off_duty, "01-04T20:00"),
+    (:on_duty, at("01-04T00:00")),
+    (:off_duty, at("01-04T18:00")),
+    (:on_duty, at("01-04T19:00")),
+    (:off_duty, at("01-04T20:00")),
   ])
   expect next_call(limits, sheet) == at("01-05T10:00")
   expect next_calls(limits, sheet) == [0, at("01-05T10:00"), at("01-05T10:00")]
 }
 
 test "there's no next call during a tour, and no wait before the first" {
-  expect next_call(limits, sheet_of([(:on_duty, "01-04T00:00")])) is none
+  expect next_call(limits, sheet_of([(:on_duty, at("01-04T00:00"))])) is none
   expect next_call(limits, sheet_of([])) == 0
 }
 

@@ -1,4 +1,4 @@
-fn events_of(pairs: [(Kind, Time)]) -> List<Event> { pairs.map(((kind, at)) => Event { kind, at }) }
+import ./helpers
 
 fn after_edits(
   recorded: [(Kind, Time)],
@@ -6,8 +6,8 @@ fn after_edits(
   added: [(Kind, Time)] = [],
 ) -> List<(Kind, Time)> {
   var timeline = Timeline.new()
-  for event in events_of(recorded) { timeline.record(event) }
-  edited = timeline.edited(Edits.new(events_of(removed), events_of(added)))
+  for event in helpers.events_of(recorded) { timeline.record(event) }
+  edited = timeline.edited(Edits.new(helpers.events_of(removed), helpers.events_of(added)))
   edited.events().map(event => (event.kind, event.at))
 }
 

@@ -1,8 +1,4 @@
-fn sheet_of(events: [(Kind, Time)]) -> Timesheet {
-  var sheet = Timesheet.new()
-  for (kind, at) in events { sheet.record(Event { kind, at }) }
-  sheet
-}
+import ./helpers { sheet_of }
 
 test "a tour with no tie-up is all duty" {
   tour = sheet_of([(:on_duty, 100), (:off_duty, 580)]).finished[0]
