@@ -1,7 +1,7 @@
 // Compares the commands with a slow model of the spec, which writes down every minute. The model
 // shares no code with the program.
-import server/scenarios { run_command }
-import ./helpers { with_ledger }
+import server/scenarios { CommandResult, run_command }
+import ./helpers { advice, refusal, with_ledger }
 
 // The model's clock starts at 2020-01-31T20:00Z, and the limits are small, so that a few steps can
 // pass both of them and cross into February.
@@ -221,6 +221,18 @@ fn Person.history(self) -> List<Text> {
   lines
 }
 
+// Returns whether the command had to be refused for want of --force, and if so checks that it was.
+fn check_needs_force(result: CommandResult, warnings: [Text], force: Bool) -> Bool {
+  if force or warnings.is_empty() { return false }
+  expect result == refusal("{warnings.join("; ")} {advice}")
+  true
+}
+
+fn check_unfit(result: CommandResult, unfit: Unfit) {
+  expect (result.exit_code, result.stdout) == (1, "")
+  expect result.stderr.contains(unfit.id) and result.stderr.contains(unfit.words)
+}
+
 fn take_step(edit people: [Person], step: Step, stretch: Int) {
   members = step.crew.members()
   lead = people[members[0]]
@@ -246,11 +258,7 @@ fn record(edit people: [Person], members: [Int], verb: Verb, at: Int, force: Boo
   }
 
   warnings = affected.flat_map(member => people[member].warnings(verb, at))
-  if not warnings.is_empty() and not force {
-    expect (result.exit_code, result.stdout) == (1, "")
-    expect result.stderr == "tieup: {warnings.join("; ")} (use --force to record it anyway)\n"
-    return
-  }
+  if check_needs_force(result, warnings, force) { return }
 
   for member in affected { people[member].record(verb, at) }
   expect result.exit_code == 0
@@ -403,17 +411,11 @@ fn correct(edit people: List<Person>, crew: Crew, request: Request, force: Bool)
   for member in crew.members() {
     if people[member].latest_correction == request.lines().join(" ") { continue }
     after[member] = people[member].known().corrected(request, edit warnings) catch unfit {
-      expect (result.exit_code, result.stdout) == (1, "")
-      expect result.stderr.contains(unfit.id) and result.stderr.contains(unfit.words)
-      return
+      return check_unfit(result, unfit)
     }
   }
 
-  if not warnings.is_empty() and not force {
-    expect (result.exit_code, result.stdout) == (1, "")
-    expect result.stderr == "tieup: {warnings.join("; ")} (use --force to record it anyway)\n"
-    return
-  }
+  if check_needs_force(result, warnings, force) { return }
 
   people = after
   expect result.exit_code == 0
@@ -447,16 +449,10 @@ fn merge(edit people: List<Person>, wrong: Int, right: Int, force: Bool) {
     notes = people[right].merged_events(people[wrong])
     after[right] = people[right].with_events(notes, Request { added: events }, edit warnings)
   } catch unfit {
-    expect (result.exit_code, result.stdout) == (1, "")
-    expect result.stderr.contains(unfit.id) and result.stderr.contains(unfit.words)
-    return
+    return check_unfit(result, unfit)
   }
 
-  if not warnings.is_empty() and not force {
-    expect (result.exit_code, result.stdout) == (1, "")
-    expect result.stderr == "tieup: {warnings.join("; ")} (use --force to record it anyway)\n"
-    return
-  }
+  if check_needs_force(result, warnings, force) { return }
 
   var reply = after[wrong].correction_reply() + after[right].correction_reply()
   if people[right].events.is_empty() { reply.add("  {people[right].id} is new to the ledger\n") }
@@ -492,23 +488,45 @@ fn check_answers(person: Person) {
   expect answer("events {person.id}") == person.events.map(event => spell(event))
 }
 
-type Turn = step(Step) | fix(Fix) | repeat_fix(Crew)
+type Who = Int where 0 <= it <= 2
+
+type Turn =
+  | step(Step)
+  | fix(Fix)
+  | repeat_fix(Crew)
+  | tour(Who, gap: Gap, duty: Gap, limbo: Gap)
+  | merge(wrong: Who, right: Who, force: Bool)
+  | repeat_merge
+
+// A tour starts after everyone's latest event, so that the tours of two IDs can often be merged.
+fn add_tour(edit people: [Person], who: Who, gaps: [(Verb, Int)]) {
+  var at = people.filter_map(person => person.last_at).max() else 0
+  for (verb, gap) in gaps {
+    at += gap
+    record(edit people, [who], verb, at, force: true)
+  }
+}
 
 fn compare_with_model(steps: [Step], stretch: Int = 1) -> List<Person> {
   compare_turns(steps.map(step => Turn.step(step)), stretch)
 }
 
-fn with_small_limits(scene: fn()) {
+// Takes the turns with a power cut after each, and then asks about everyone, named or not. Each gap
+// is multiplied by `stretch`. Before that, each of `first_tours` works a short tour, in that order.
+fn compare_turns(
+  turns: [Turn],
+  stretch: Int,
+  ids: [Str] = ["ANN", "BOB"],
+  first_tours: [Who] = [],
+) -> List<Person> {
+  var people = ids.map(id => Person { id })
   limits = "--tour-limit {length(tour_limit)} --month-limit {length(month_limit)}"
-  with_ledger("{limits} --base-rest {length(base_rest)}", scene)
-}
+  with_ledger("{limits} --base-rest {length(base_rest)}", () => {
+    for who in first_tours {
+      add_tour(edit people, who, [(:on_duty, 30), (:off_duty, 55)])
+    }
 
-// Takes the turns with a power cut after each, and then asks about both people, named or not.
-// Each gap is multiplied by `stretch`.
-fn compare_turns(turns: [Turn], stretch: Int) -> List<Person> {
-  var people: List<Person> = [Person { id: "ANN" }, Person { id: "BOB" }]
-  with_small_limits(() => {
-    var request = Request { added: [(:on_duty, 0)] }
+    var request = Request { added: [(:on_duty, 0)] }, latest_merge = (1, 0)
     for turn in turns {
       match turn {
         :step(step) => take_step(edit people, step, stretch)
@@ -517,6 +535,16 @@ fn compare_turns(turns: [Turn], stretch: Int) -> List<Person> {
           correct(edit people, fix.crew, request, fix.force)
         }
         :repeat_fix(crew) => correct(edit people, crew, request, false)
+        :tour(who, gap, duty, limbo) => add_tour(edit people, who, [
+          (:on_duty, gap),
+          (:tie_up, duty * stretch),
+          (:off_duty, limbo * stretch),
+        ])
+        :merge(wrong, right, force) => {
+          latest_merge = (wrong, right)
+          merge(edit people, wrong, right, force)
+        }
+        :repeat_merge => merge(edit people, latest_merge.0, latest_merge.1, false)
       }
 
       scenarios.power_loss()
@@ -571,10 +599,14 @@ test "the model agrees about the time left at the end of a month" with scenarios
   }))
 }
 
+type TurnWithoutMerges = Turn where it is :step(_) | :fix(_) | :repeat_fix(_)
+
 // The crew starts with three tours, which pass both limits. The last begins in the minute of a
 // release.
-test "the model agrees about corrections, among later events" (turns: [Turn; 12], is_slow: Bool)
-    with scenarios {
+test "the model agrees about corrections, among later events" (
+  turns: [TurnWithoutMerges; 12],
+  is_slow: Bool,
+) with scenarios {
   set_time_limit(120s)
   events: List<(Verb, Gap)> = [
     (:on_duty, 0),
@@ -592,59 +624,12 @@ test "the model agrees about corrections, among later events" (turns: [Turn; 12]
   _ = compare_turns(start + turns, if is_slow { 9 } else { 1 })
 }
 
-type Who = Int where 0 <= it <= 2
-
-// A tour starts after everyone's latest event, so that the tours of two IDs can often be merged.
-type MergeTurn =
-  | tour(Who, gap: Gap, duty: Gap, limbo: Gap)
-  | step(Step)
-  | fix(Fix)
-  | merge(wrong: Who, right: Who, force: Bool)
-  | repeat_merge
-
-fn add_tour(edit people: [Person], who: Who, gaps: [(Verb, Int)]) {
-  var at = people.filter_map(person => person.last_at).max() else 0
-  for (verb, gap) in gaps {
-    at += gap
-    record(edit people, [who], verb, at, force: true)
-  }
-}
-
 // ANN and BOB start with alternate tours, which only pass the monthly limit once they're merged.
-test "the model agrees about merges among three IDs" (turns: [MergeTurn; 12], is_slow: Bool)
+test "the model agrees about merges among three IDs" (turns: [Turn; 15], is_slow: Bool)
     with scenarios {
   set_time_limit(120s)
   stretch = if is_slow { 9 } else { 1 }
-  var people: List<Person> = [Person { id: "ANN" }, Person { id: "BOB" }, Person { id: "CY" }]
-  with_small_limits(() => {
-    for who in [0, 1, 0] {
-      add_tour(edit people, who, [(:on_duty, 30), (:off_duty, 55)])
-    }
-
-    var latest = (1, 0)
-    for turn in turns {
-      match turn {
-        :tour(who, gap, duty, limbo) => add_tour(edit people, who, [
-          (:on_duty, gap),
-          (:tie_up, duty * stretch),
-          (:off_duty, limbo * stretch),
-        ])
-        :step(step) => take_step(edit people, step, stretch)
-        :fix(fix) => {
-          request = request_for(people[fix.crew.members()[0]].events, fix.slip, stretch)
-          correct(edit people, fix.crew, request, fix.force)
-        }
-        :merge(wrong, right, force) => {
-          latest = (wrong, right)
-          merge(edit people, wrong, right, force)
-        }
-        :repeat_merge => merge(edit people, latest.0, latest.1, false)
-      }
-
-      scenarios.power_loss()
-      for person in people { check_answers(person) }
-    }
-  })
+  _ = compare_turns(turns, stretch, ids: ["ANN", "BOB", "CY"], first_tours: [0, 1, 0])
 }
 
 data Move { choice: u8, is_a_minute_later: Bool }
