@@ -28,8 +28,9 @@ pub type AmendmentRefused = unknown(Member) | misfit(Member, Misfit)
 
 pub data MergeOutcome { merge: Merge, is_right_new: Bool }
 
-// A member's latest change: where it's listed in `corrections`, and the merge, if it was one.
-data Amendment { listed_at: Int, outcome: MergeOutcome? }
+// A member's latest change: where it's listed in `corrections`, and the merge, if it was one. Both
+// IDs share that, which keeps this small for the lookup that every replayed event makes.
+data Amendment { listed_at: Int, outcome: Frozen<MergeOutcome>? }
 
 pub type Ledger {
   pub readonly limits: Limits,
@@ -309,7 +310,7 @@ pub fn Ledger.merged(take self, merge: Merge) -> Ledger fails AmendmentRefused {
 
   @timelines[merge.wrong] = Timeline.new()
   timeline = @timelines.swap_remove(merge.right) else Timeline.new()
-  outcome = MergeOutcome { merge, is_right_new: timeline.is_empty() }
+  outcome = Frozen.of(MergeOutcome { merge, is_right_new: timeline.is_empty() })
   @timelines[merge.right] = timeline.merged(source) catch misfit {
     fail AmendmentRefused.misfit(merge.right, misfit)
   }
